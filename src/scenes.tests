@@ -1,0 +1,27 @@
+// Helpers for tests that run the real server on a simulated network, disk and clock.
+import json
+import server/scenarios { Reply, TestClient, anonymous, as_user }
+import ./main
+
+pub fn with_server(scene: fn()) {
+  scenarios.run(
+    main.main,
+    settings: ["COMMISSIONER_NAME=kenesaw", "COMMISSIONER_PASSWORD=kenesaw password"],
+    scene,
+  )
+}
+
+pub fn sign_up(name: Str) -> TestClient {
+  as_user(name).with_login(anonymous().post("/join", "name={name}&password={name}+password", :form))
+}
+
+pub fn log_in(name: Str) -> TestClient {
+  as_user(name)
+    .with_login(anonymous().post("/login", "name={name}&password={name}+password", :form))
+}
+
+pub fn commissioner() -> TestClient { log_in("kenesaw") }
+
+pub fn add_team(client: TestClient, name: Str, manager: Str) -> Reply {
+  client.post("/teams", json.object().put("name", name).put("manager", manager).finish())
+}

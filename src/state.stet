@@ -1,0 +1,46 @@
+// The stored data, and the rules that it follows. Rows are kept in memory, and each change is
+// synced to a log on disk before its response is sent.
+import unicode
+import server/saved_state { Tx }
+import server/store
+
+pub const commissioner_role = 1
+pub const max_teams = 64
+
+pub type TeamName = Text
+  where is_team_name(it), "must be 1 to 40 printable characters, with no space at either end"
+
+fn is_team_name(name: Str) -> Bool {
+  1 <= name.char_count() <= 40
+    and unicode.trim(name) == name
+    and not name.chars.any(c => c.is_unsafe_to_print() or (c.is_space() and c != ' '))
+}
+
+// `manager` is a member's id.
+pub data Team { name: TeamName, manager: Text }
+pub data TeamIndexes { name: store.Index<Text>, manager: store.Index<Text> }
+
+pub TeamIndexes is store.Indexes<Text, Team> {
+  fn add_keys(edit self, _id: Text, team: Team) {
+    @name.add_unique(unicode.name_key(team.name))
+    @manager.add_unique(team.manager)
+  }
+}
+
+pub type State { pub teams: store.Table<Text, Team, store.InMemory, TeamIndexes> = store.Table() }
+pub State is store.Tables
+
+pub const database = saved_state.Database<State>.new()
+
+pub State is saved_state.Stored {
+  keeps_members = true
+
+  // This runs after every change, whichever route or job made it. If a rule is broken, nothing is
+  // saved.
+  fn rules(before: State, after: State, edit tx: Tx) {
+    State { teams } = after  // A new table won't compile until it's listed here.
+
+    by_commissioner = teams.all_changes(before.teams, (_, _, _) => tx.role >= commissioner_role)
+    tx.guard_rule("only the commissioner hands out teams", by_commissioner)
+  }
+}

@@ -1,0 +1,36 @@
+import tasks
+import server/scenarios { anonymous }
+import ./scenes { add_team, commissioner, sign_up, with_server }
+
+with scenarios
+
+test "the commissioner gives each coworker one team, with a name of its own" {
+  with_server(() => {
+    (boss, ann, _) = (commissioner(), sign_up("ann"), sign_up("bo"))
+    expect add_team(anonymous(), "Owls", "ann").status() == 401
+    expect add_team(ann, "Owls", "ann").status() == 403
+    expect add_team(boss, "Owls", "ann").status() == 201
+    expect add_team(boss, "Moles", "ann").text_at("error") == "has_team"
+    expect add_team(boss, "OWLS", "bo").text_at("error") == "name_taken"
+    expect add_team(boss, "Moles", "cy").text_at("error") == "unknown_manager"
+    for name in ["", " Moles", "Mo\nles", "Mo\tles", "m".repeat(41)] {
+      expect add_team(boss, name, "bo").status() == 400
+    }
+  })
+}
+
+test "a coworker who signed up with an email address can be given a team" {
+  with_server(() => {
+    _ = sign_up("ann@example.com")
+    expect add_team(commissioner(), "Owls", "ann@example.com").status() == 201
+  })
+}
+
+test "two requests at once can't give a coworker two teams" {
+  with_server(() => {
+    (boss, _) = (commissioner(), sign_up("ann"))
+    statuses =
+      simulate(only: [], () => tasks.map_index(2, i => add_team(boss, "Team {i}", "ann").status()))
+    expect statuses.sorted() == [201, 409]
+  })
+}
