@@ -3,6 +3,7 @@
 import unicode
 import server/saved_state { Tx }
 import server/store
+import ./baseball/players { Roster }
 
 pub const commissioner_role = 1
 pub const max_teams = 64
@@ -27,8 +28,20 @@ pub TeamIndexes is store.Indexes<Text, Team> {
   }
 }
 
-pub type State { pub teams: store.Table<Text, Team, store.InMemory, TeamIndexes> = store.Table() }
+pub type State {
+  pub teams: store.Table<Text, Team, store.InMemory, TeamIndexes> = store.Table(),
+  // By team. A player's fatigue here is what they'll bring to the next night.
+  pub rosters: store.Table<Text, Roster> = store.Table(),
+}
+
 pub State is store.Tables
+
+// These two are for an id that's known to be a team's.
+pub fn State.team(self, id: Str) -> Team { @teams.get(id) else panic("a team is never removed") }
+
+pub fn State.roster(self, team_id: Str) -> Roster {
+  @rosters.get(team_id) else panic("every team has a roster")
+}
 
 pub const database = saved_state.Database<State>.new()
 
@@ -38,7 +51,7 @@ pub State is saved_state.Stored {
   // This runs after every change, whichever route or job made it. If a rule is broken, nothing is
   // saved.
   fn rules(before: State, after: State, edit tx: Tx) {
-    State { teams } = after  // A new table won't compile until it's listed here.
+    State { teams, rosters: _ } = after  // A new table won't compile until it's listed here.
 
     by_commissioner = teams.all_changes(before.teams, (_, _, _) => tx.role >= commissioner_role)
     tx.guard_rule("only the commissioner hands out teams", by_commissioner)

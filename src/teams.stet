@@ -1,17 +1,43 @@
 // The routes for the league's teams.
 import error
 import json { Json }
-import server/http { Created, Reply, Request, Response, Staff }
-import server/members { Member }
+import random
+import server/http { Created, Reply, Request, Response, SignedIn, Staff }
+import server/members { Member, Members }
 import server/saved_state { Tx }
 import server/verbs { Verbs }
+import ./baseball/draft
+import ./baseball/players { Roster }
 import ./state { database, max_teams, State, Team, TeamName }
 
-pub fn add_routes(edit router: http.Router<Text>) { router.write("POST /teams", create) }
+pub fn add_routes(edit router: http.Router<Text>) {
+  router.read("GET /teams", list)
+  router.read("GET /teams/:id", show)
+  router.write("POST /teams", create)
+}
 
 // In requests and replies, `manager` is a member's name.
 data NewTeam is Json { name: TeamName, manager: Text }
-data TeamReply is Json { id: Text, name: Text, manager: Text }
+data TeamReply is Json { id: Text, name: Text, manager: Text, roster: Roster? }
+data TeamsReply is Json { teams: List<TeamReply> }
+
+fn reply(coworkers: Members, id: Str, team: Team, roster: Roster? = none) -> TeamReply {
+  manager = coworkers.get(team.manager) else panic("a member is never removed")
+  TeamReply { id, name: team.name, manager: manager.name, roster }
+}
+
+fn list(_: SignedIn<Text>) -> TeamsReply {
+  // The members are read second, so that they include every team's manager.
+  teams = database.state().teams.all().to_list()
+  coworkers = database.members()
+  TeamsReply { teams: teams.map(((id, team)) => reply(coworkers, id, team)) }
+}
+
+fn show(_: SignedIn<Text>, id: Str) -> TeamReply {
+  state = database.state()
+  team = error.found(state.teams.get(id))
+  reply(database.members(), id, team, state.roster(id))
+}
 
 fn create(caller: Staff<Text>, request: Request, new: NewTeam) -> Response {
   database.write(request, caller, (state, tx) => {
@@ -26,8 +52,11 @@ fn create(caller: Staff<Text>, request: Request, new: NewTeam) -> Response {
       fail error.conflict("Another team has that name.", code: "name_taken")
     }
 
+    var rng = random.new(Random.bytes(8).load_le64(0))
+    roster = draft.new_roster(edit rng)
     state.teams.insert(id, team)
-    Created(TeamReply { id, name: new.name, manager: manager.name }).respond()
+    state.rosters.insert(id, roster)
+    Created(reply(tx.members, id, team, roster)).respond()
   })
 }
 

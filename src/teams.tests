@@ -1,5 +1,5 @@
 import tasks
-import server/scenarios { anonymous }
+import server/scenarios { anonymous, kill, start }
 import ./scenes { add_team, commissioner, sign_up, with_server }
 
 with scenarios
@@ -32,5 +32,22 @@ test "two requests at once can't give a coworker two teams" {
     statuses =
       simulate(only: [], () => tasks.map_index(2, i => add_team(boss, "Team {i}", "ann").status()))
     expect statuses.sorted() == [201, 409]
+  })
+}
+
+test "a new team has made-up players, whom any coworker can look at" {
+  with_server(() => {
+    (_, bo) = (sign_up("ann"), sign_up("bo"))
+    created = add_team(commissioner(), "Owls", "ann")
+    path = "/teams/{created.text_at("id")}"
+    expect created.int_at("roster.batters.size") == 13
+    expect created.int_at("roster.pitchers.size") == 9
+
+    kill()
+    start([])
+    expect bo.get(path).body == created.body
+    expect bo.get("/teams").text_at("teams.0.manager") == "ann"
+    expect bo.get("/teams/nobody").status() == 404
+    expect anonymous().get(path).status() == 401
   })
 }

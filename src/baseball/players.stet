@@ -1,0 +1,91 @@
+// A team's players, and how they tire and recover.
+import json { Json }
+
+pub const batter_count = 13
+pub const pitcher_count = 9
+pub const roster_size = batter_count + pitcher_count
+
+// A player is known by a shirt number. Batters don't pitch, and pitchers don't bat.
+pub type Number = Int where 1 <= it <= roster_size
+pub type BatterNumber = Int where 1 <= it <= batter_count
+pub type PitcherNumber = Int where batter_count < it <= roster_size
+
+pub const average_rating = 5
+pub type Rating = Int where 1 <= it <= 9
+
+pub const exhausted = 100
+pub type Fatigue = Int where 0 <= it <= exhausted
+
+// The pitches that are thrown to one batter.
+pub type Pitches = Int where 1 <= it <= 12
+
+pub type Hand = left | right
+
+pub data Batter {
+  number: BatterNumber,
+  name: Text,
+  hand: Hand,
+  contact: Rating,
+  power: Rating,
+  eye: Rating,
+  speed: Rating,
+  fatigue: Fatigue = 0,
+}
+
+pub data Pitcher {
+  number: PitcherNumber,
+  name: Text,
+  hand: Hand,
+  stuff: Rating,
+  control: Rating,
+  stamina: Rating,
+  fatigue: Fatigue = 0,
+}
+
+// Both lists are in the order of the players' numbers.
+pub data Roster { batters: [Batter; batter_count], pitchers: [Pitcher; pitcher_count] }
+pub Roster is Json
+
+pub fn Roster.batter(self, number: BatterNumber) -> edit Batter { @batters[number - 1] }
+
+pub fn Roster.pitcher(self, number: PitcherNumber) -> edit Pitcher {
+  @pitchers[number - batter_count - 1]
+}
+
+pub fn Roster.name_of(self, number: Number) -> Str {
+  if number <= batter_count { @batter(number).name } else { @pitcher(number).name }
+}
+
+// Tires a batter by one trip to the plate.
+pub fn Batter.tire(edit self) {
+  claim @fatigue > old @fatigue or @fatigue == exhausted
+
+  @fatigue = min(@fatigue + 2, exhausted)
+}
+
+pub fn Pitcher.tire(edit self, pitches: Pitches) {
+  claim @fatigue > old @fatigue or @fatigue == exhausted
+
+  @fatigue = min(@fatigue + (pitches * average_rating).ceil_div(@stamina), exhausted)
+}
+
+// A batter sleeps off a quarter, so one who plays every night levels out, and isn't ruined by a
+// manager who's away.
+fn Batter.rest(edit self) {
+  claim @fatigue == old @fatigue * 3 / 4
+  claim @fatigue < old @fatigue or @fatigue == 0
+
+  @fatigue -= @fatigue.ceil_div(4)
+}
+
+// A pitcher needs about four nights after a start, so a team can't lean on its ace.
+fn Pitcher.rest(edit self) {
+  claim if old @fatigue > 20 { @fatigue == old @fatigue - 20 } else { @fatigue == 0 }
+
+  @fatigue = max(@fatigue - 20, 0)
+}
+
+pub fn Roster.rest_overnight(edit self) {
+  for edit batter in @batters { batter.rest() }
+  for edit pitcher in @pitchers { pitcher.rest() }
+}
