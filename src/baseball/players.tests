@@ -1,10 +1,4 @@
-import random
-import ./draft
-
-fn fresh_roster() -> Roster {
-  var rng = random.new(1)
-  draft.new_roster(edit rng)
-}
+import ./samples { fresh_roster }
 
 test "a start of 100 pitches takes four nights to sleep off" {
   var roster = fresh_roster()
