@@ -1,0 +1,153 @@
+// Plays a whole game, one batter at a time.
+import random { Rng }
+import ./duel
+import ./inning { HalfInning }
+import ./instructions { Instruction, Situation }
+import ./plan { Plan }
+import ./players { Roster }
+import ./scorebook { Club, Event, Half, Play, Runners, Scorebook, Starters, Substitution }
+import ./side { Side }
+
+const regulation_innings = 9
+
+// A team as it arrives at the park.
+pub data Entrant { roster: Roster, plan: Plan }
+
+// The rosters are as tired as the game left them.
+pub data Played { book: Scorebook, away: Roster, home: Roster }
+
+type Dugout { club: Club, side: Side, instructions: List<Instruction>, runs: Int = 0 }
+
+fn Dugout.new(club: Club, entrant: Entrant) -> Dugout {
+  Plan { lineup, instructions: standing } = entrant.plan
+  side = Side(entrant.roster, lineup.batting_order, lineup.starter(entrant.roster))
+  Dugout { club, side, instructions: standing }
+}
+
+pub fn play(edit rng: Rng, visitors: Entrant, hosts: Entrant) -> Played {
+  claim every half in result.book.halves { is_accounted_for(half) }
+
+  var away = Dugout(:away, visitors), home = Dugout(:home, hosts)
+  away_starters = Starters { batting_order: away.side.order, pitcher: away.side.on_mound }
+  home_starters = Starters { batting_order: home.side.order, pitcher: home.side.on_mound }
+
+  var halves = List<Half>(), inning = 1
+  while inning <= regulation_innings or away.runs == home.runs {
+    halves.push(play_half(edit rng, inning, edit away, edit home))
+    if not has_won(inning, home, away) {
+      halves.push(play_half(edit rng, inning, edit home, edit away))
+    }
+
+    inning += 1
+  }
+
+  Played {
+    book: Scorebook { away_starters, home_starters, halves },
+    away: away.side.roster,
+    home: home.side.roster,
+  }
+}
+
+// From the ninth inning on, the home team has won as soon as it leads in its own half.
+fn has_won(inning: Int, batting: Dugout, fielding: Dugout) -> Bool {
+  inning >= regulation_innings and batting.club is :home and batting.runs > fielding.runs
+}
+
+spec fn is_accounted_for(half: Half) -> Bool {
+  half.batters == half.outs + half.runs + half.left_on_base and half.outs <= 3
+}
+
+fn play_half(edit rng: Rng, inning: Int, edit batting: Dugout, edit fielding: Dugout) -> Half {
+  claim is_accounted_for(result)
+  claim result.batters == result.events.count(event => event is :play(_))
+  claim result.outs == 3 or (inning >= 9 and batting.club is :home and batting.runs > fielding.runs)
+
+  var half = HalfInning(), events = List<Event>()
+  while not half.is_over() and not has_won(inning, batting, fielding) {
+    invariant half.batted.size == events.count(event => event is :play(_))
+
+    // The fielding team moves first, so a pinch hitter can answer a new pitcher.
+    in_field = situation(inning, half, fielding, batting, is_batting: false)
+    if fielding.follow_instructions(in_field) is some(made) { events.push(:substitution(made)) }
+
+    at_bat = situation(inning, half, batting, fielding, is_batting: true)
+    if batting.follow_instructions(at_bat) is some(made) { events.push(:substitution(made)) }
+
+    events.push(:play(play_batter(edit rng, edit half, edit batting, edit fielding)))
+  }
+
+  Half {
+    inning,
+    batting: batting.club,
+    batters: half.batted.size,
+    outs: half.out.size,
+    runs: half.scored.size,
+    left_on_base: half.bases.runners().size,
+    events,
+  }
+}
+
+fn situation(
+  inning: Int,
+  half: HalfInning,
+  own: Dugout,
+  other: Dugout,
+  is_batting: Bool,
+) -> Situation {
+  Situation {
+    is_batting,
+    inning,
+    lead: own.runs - other.runs,
+    outs: half.out.size,
+    bases: half.bases,
+    facing: if is_batting { other.side.pitcher().hand } else { other.side.batter().hand },
+  }
+}
+
+fn Dugout.follow_instructions(edit self, now: Situation) -> Substitution? {
+  choice = try instructions.choose(@instructions, @side, now)
+  Instruction { action, bring_in, .. } = @instructions[choice.position]
+  leaving = @side.substitute(choice.move)
+  Substitution {
+    club: @club,
+    action,
+    leaving,
+    entering: bring_in,
+    instruction: choice.position + 1,
+  }
+}
+
+fn play_batter(
+  edit rng: Rng,
+  edit half: HalfInning,
+  edit batting: Dugout,
+  edit fielding: Dugout,
+) -> Play {
+  proved require not half.is_over()
+  claim half.batted.size == old half.batted.size + 1
+
+  lead_runner = half.bases.runners().first().map(slot => copy batting.side.batter_in(slot))
+  duel.Duel { swing, pitches } =
+    duel.play(edit rng, batting.side.batter(), fielding.side.pitcher(), lead_runner)
+  slot = batting.side.due_up
+  movement = half.play(slot, swing)
+  batting.runs += movement.scored.size
+  batting.side.finish_batting()
+  fielding.side.finish_pitching(pitches)
+
+  order = batting.side.order
+  Play {
+    batter: order[slot],
+    pitcher: fielding.side.on_mound,
+    outcome: movement.outcome,
+    pitches,
+    scored: movement.scored.map(it => order[it]),
+    put_out: movement.out.map(it => order[it]),
+    outs: half.out.size,
+    on_base: Runners {
+      first: half.bases.first.map(it => order[it]),
+      second: half.bases.second.map(it => order[it]),
+      third: half.bases.third.map(it => order[it]),
+    },
+  }
+}
