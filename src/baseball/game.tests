@@ -1,4 +1,8 @@
+import ./instructions { Action, Conditions, Range }
+import ./plan { Lineup }
+import ./players { BatterNumber, Hand, PitcherNumber }
 import ./samples { fresh_roster }
+import ./umpire
 
 // Plays a game on each of `nights` nights between two teams that keep the standard plan.
 fn series(nights: Int) -> List<Scorebook> {
@@ -32,4 +36,58 @@ test "games look like baseball" {
 
 test "fatigue turns the rotation" {
   expect series(4).map(book => book.home_starters.pitcher) == [14, 15, 16, 17]
+}
+
+// Most ranges are open, or few instructions would ever apply.
+fn any_range(edit rng: Rng, low: Int, high: Int) -> Range {
+  if rng.below(3) > 0 { return Range {} }
+  from = rng.between(low, high)
+  match rng.below(3) {
+    0 => Range { min: from }
+    1 => Range { max: from }
+    else => Range { min: from, max: rng.between(from, high) }
+  }
+}
+
+fn any_instruction(edit rng: Rng) -> Instruction {
+  action = Action.all[rng.below(3)]
+  (low, high) = if action is :replace_pitcher { (14, 22) } else { (1, 13) }
+  bring_in = rng.between(low, high)
+  named = rng.between(low, high)
+  when = Conditions {
+    inning: any_range(edit rng, 1, 10),
+    lead: any_range(edit rng, -4, 4),
+    outs: any_range(edit rng, 0, 2),
+    runners: any_range(edit rng, 0, 3),
+    fatigue: any_range(edit rng, 0, 100),
+    facing: if rng.below(3) == 0 { rng.choice(Hand.all) } else { none },
+    replacing: if rng.below(3) == 0 and named != bring_in { named } else { none },
+  }
+
+  Instruction { action, bring_in, when }
+}
+
+fn any_entrant(edit rng: Rng) -> Entrant {
+  var roster = fresh_roster(rng.below(1_000))
+  for edit batter in roster.batters { batter.fatigue = rng.between(0, 100) }
+  for edit pitcher in roster.pitchers { pitcher.fatigue = rng.between(0, 100) }
+
+  starter_count = rng.between(1, 9)
+  lineup = Lineup {
+    batting_order: rng.sample(roster.batters.map(it => it.number), 9),
+    rotation: rng.sample(roster.pitchers.map(it => it.number), starter_count),
+  }
+
+  var standing = List<Instruction>()
+  for _ in 0..rng.below(30) { standing.push(any_instruction(edit rng)) }
+  Entrant { roster, plan: Plan { lineup, instructions: standing } }
+}
+
+test "whatever the managers ask for, the umpire finds no fault" (seed: u64) {
+  var rng = random.new(seed)
+  for _ in 0..10 {
+    visitors = any_entrant(edit rng)
+    hosts = any_entrant(edit rng)
+    umpire.check_game(visitors, hosts, play(edit rng, visitors, hosts))
+  }
 }
