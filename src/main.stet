@@ -8,14 +8,21 @@ import server/auth
 import server/config
 import server/http
 import server/members
+import server/private_rows
 import server/saved_state
+import ./access
 import ./accounts
+import ./plans
 import ./state { commissioner_role, database }
 import ./teams
+
+// A saved plan is only opened for its team's manager.
+claim never uses private_rows.read_as except [access.managed_plan]
 
 fn add_routes(edit router: http.Router<Text>) {
   accounts.add_routes(edit router)
   teams.add_routes(edit router)
+  plans.add_routes(edit router)
   router.health("/healthz", () => true)
 }
 

@@ -25,3 +25,11 @@ pub fn commissioner() -> TestClient { log_in("kenesaw") }
 pub fn add_team(client: TestClient, name: Str, manager: Str) -> Reply {
   client.post("/teams", json.object().put("name", name).put("manager", manager).finish())
 }
+
+// `team` is the team's path.
+pub data Manager { client: TestClient, team: Text }
+
+pub fn new_manager(boss: TestClient, name: Str, team_name: Str) -> Manager {
+  client = sign_up(name)
+  Manager { client, team: "/teams/{add_team(boss, team_name, name).text_at("id")}" }
+}

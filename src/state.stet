@@ -1,8 +1,10 @@
 // The stored data, and the rules that it follows. Rows are kept in memory, and each change is
 // synced to a log on disk before its response is sent.
 import unicode
+import server/private_rows { Private }
 import server/saved_state { Tx }
 import server/store
+import ./baseball/plan { Plan }
 import ./baseball/players { Roster }
 
 pub const commissioner_role = 1
@@ -32,6 +34,8 @@ pub type State {
   pub teams: store.Table<Text, Team, store.InMemory, TeamIndexes> = store.Table(),
   // By team. A player's fatigue here is what they'll bring to the next night.
   pub rosters: store.Table<Text, Roster> = store.Table(),
+  // By team, which is also each row's owner.
+  pub plans: store.Table<Text, Private<Plan>> = store.Table(),
 }
 
 pub State is store.Tables
@@ -51,9 +55,15 @@ pub State is saved_state.Stored {
   // This runs after every change, whichever route or job made it. If a rule is broken, nothing is
   // saved.
   fn rules(before: State, after: State, edit tx: Tx) {
-    State { teams, rosters: _ } = after  // A new table won't compile until it's listed here.
+    State { teams, rosters: _, plans } = after  // A new table won't compile until it's listed here.
 
     by_commissioner = teams.all_changes(before.teams, (_, _, _) => tx.role >= commissioner_role)
     tx.guard_rule("only the commissioner hands out teams", by_commissioner)
+
+    by_manager = plans.all_changes(before.plans, (id, _, _) => {
+      if before.teams.get(id) is some(team) { team.manager == tx.user_id } else { teams.has(id) }
+    })
+
+    tx.guard_rule("once a team exists, only its manager changes its plan", by_manager)
   }
 }

@@ -5,6 +5,7 @@
 fn is_allowed(user_id: Str, make_edit: fn(edit State)) -> Bool {
   var before = State {}
   before.teams.insert("owls", Team { name: "Owls", manager: "ann" })
+  before.plans.insert("owls", Private("owls", plan.standard()))
 
   role = if user_id == "commissioner" { commissioner_role } else { 0 }
   var after = copy before, tx = saved_state.fake_tx(user_id, Moment.epoch(), role)
@@ -17,4 +18,13 @@ test "only the commissioner hands out teams" {
   team = Team { name: "Owls", manager: "bo" }
   expect is_allowed("commissioner", state => state.teams.put("owls", team))
   expect not is_allowed(each("ann", "bo", ""), state => state.teams.put("owls", team))
+}
+
+test "once a team exists, only its manager changes its plan" {
+  bare = Private("owls", Plan { ..plan.standard(), instructions: [] })
+  expect is_allowed("ann", state => state.plans.put("owls", bare))
+
+  other = each("bo", "commissioner", "")
+  expect not is_allowed(other, state => state.plans.put("owls", bare))
+  expect not is_allowed(other, state => state.plans.remove("owls"))
 }

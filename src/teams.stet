@@ -4,9 +4,11 @@ import json { Json }
 import random
 import server/http { Created, Reply, Request, Response, SignedIn, Staff }
 import server/members { Member, Members }
+import server/private_rows { Private }
 import server/saved_state { Tx }
 import server/verbs { Verbs }
 import ./baseball/draft
+import ./baseball/plan
 import ./baseball/players { Roster }
 import ./state { database, max_teams, State, Team, TeamName }
 
@@ -14,6 +16,7 @@ pub fn add_routes(edit router: http.Router<Text>) {
   router.read("GET /teams", list)
   router.read("GET /teams/:id", show)
   router.write("POST /teams", create)
+  router.write("PUT /teams/:id/manager", hand_over)
 }
 
 // In requests and replies, `manager` is a member's name.
@@ -56,7 +59,20 @@ fn create(caller: Staff<Text>, request: Request, new: NewTeam) -> Response {
     roster = draft.new_roster(edit rng)
     state.teams.insert(id, team)
     state.rosters.insert(id, roster)
+    state.plans.insert(id, Private(id, plan.standard()))
     Created(reply(tx.members, id, team, roster)).respond()
+  })
+}
+
+data NewManager is Json { manager: Text }
+
+// For when a coworker leaves. The team keeps its players, its plan and its record.
+fn hand_over(caller: Staff<Text>, request: Request, id: Str, new: NewManager) -> Response {
+  database.write(request, caller, (state, tx) => {
+    var team = error.found(state.teams.get(id))
+    team.manager = manager_for(state, tx, id, new.manager).id
+    state.teams.put(id, team)
+    http.json_of(200, reply(tx.members, id, team))
   })
 }
 

@@ -38,9 +38,9 @@ test "fatigue turns the rotation" {
   expect series(4).map(book => book.home_starters.pitcher) == [14, 15, 16, 17]
 }
 
-// Most ranges are open, or few instructions would ever apply.
-fn any_range(edit rng: Rng, low: Int, high: Int) -> Range {
-  if rng.below(3) > 0 { return Range {} }
+// Most ranges are left out, or few instructions would ever apply.
+fn any_range(edit rng: Rng, low: Int, high: Int) -> Range? {
+  if rng.below(3) > 0 { return none }
   from = rng.between(low, high)
   match rng.below(3) {
     0 => Range { min: from }

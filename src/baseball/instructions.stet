@@ -7,7 +7,9 @@ import ./side { Move, Side }
 // Includes both ends. An end that's left out is open.
 pub data Range { min: Int? = none, max: Int? = none }
 
-fn Range.has(self, value: Int) -> Bool { (@min else value) <= value <= (@max else value) }
+fn allows(range: Range?, value: Int) -> Bool {
+  (range?.min else value) <= value <= (range?.max else value)
+}
 
 fn Range.overlaps(self, low: Int = Int.min_value(), high: Int = Int.max_value()) -> Bool {
   max(@min else low, low) <= min(@max else high, high)
@@ -20,15 +22,15 @@ pub type OutsRange = Range where it.overlaps(0, 2), "must include a number from 
 pub type RunnersRange = Range where it.overlaps(0, 3), "must include a number from 0 to 3"
 pub type FatigueRange = Range where it.overlaps(0, 100), "must include a number from 0 to 100"
 
-// An instruction applies when all of these hold. `fatigue` and `replacing` are about the player who
-// would leave.
+// An instruction applies when all that are given hold. `fatigue` and `replacing` are about the
+// player who would leave.
 pub data Conditions {
-  inning: InningRange = Range {},
-  lead: LeadRange = Range {},
-  outs: OutsRange = Range {},
-  runners: RunnersRange = Range {},
+  inning: InningRange? = none,
+  lead: LeadRange? = none,
+  outs: OutsRange? = none,
+  runners: RunnersRange? = none,
   facing: Hand? = none,
-  fatigue: FatigueRange = Range {},
+  fatigue: FatigueRange? = none,
   replacing: Number? = none,
 }
 
@@ -43,7 +45,7 @@ pub data Instruction { action: Action, bring_in: Number, when: Conditions = Cond
     "must name pitchers (14 to 22) for replace_pitcher, and otherwise batters (1 to 13)",
     when.replacing != bring_in, "can't replace a player with the same player"
 
-pub Instruction is Json { omits_defaults = true }
+pub Instruction is Json
 
 // The game as one team sees it, just before a batter comes up. `lead` is negative if it's behind,
 // and `facing` is the hand of the other team's batter or pitcher.
@@ -57,15 +59,15 @@ pub data Situation {
 }
 
 fn Conditions.fit_game(self, situation: Situation) -> Bool {
-  @inning.has(situation.inning)
-    and @lead.has(situation.lead)
-    and @outs.has(situation.outs)
-    and @runners.has(situation.bases.runners().size)
+  allows(@inning, situation.inning)
+    and allows(@lead, situation.lead)
+    and allows(@outs, situation.outs)
+    and allows(@runners, situation.bases.runners().size)
     and (@facing is none or @facing == situation.facing)
 }
 
 fn Conditions.fit_player(self, number: Number, fatigue: Fatigue) -> Bool {
-  @fatigue.has(fatigue) and (@replacing is none or @replacing == number)
+  allows(@fatigue, fatigue) and (@replacing is none or @replacing == number)
 }
 
 // Returns the move that this asks for, legal or not, or none if it doesn't apply.

@@ -49,7 +49,8 @@ fn Card.new(club: Club, entrant: Entrant, starters: Starters) -> Card {
 // `runners` begins with the one who's nearest to home.
 type Field { inning: Int, outs: Int = 0, runners: List<Int> = [] }
 
-fn is_within(range: Range, value: Int) -> Bool {
+fn is_within(condition: Range?, value: Int) -> Bool {
+  range = condition else return true
   not (range.min is some(low) and value < low) and not (range.max is some(high) and value > high)
 }
 

@@ -1,0 +1,37 @@
+// Who may read a team's plan. All else in the league is open to anyone who's signed in.
+import error
+import server/http
+import server/private_rows
+import server/saved_state { Tx }
+import ./baseball/plan { Plan }
+import ./state { State }
+
+pub check Viewer { pub readonly id: Text }
+
+pub fn viewer_for(caller: http.SignedIn<Text>) -> Viewer {
+  claim result.id == caller.id
+
+  Viewer { id: caller.id }
+}
+
+// Who a change is for, which a handler can't set.
+pub fn writer_for(tx: Tx) -> Viewer {
+  claim result.id == tx.user_id
+
+  Viewer { id: tx.user_id }
+}
+
+// Fails unless the viewer manages the team. The commissioner is no exception, being a rival too.
+pub fn managed_plan(state: State, viewer: Viewer, team_id: Str) -> Plan {
+  claim if succeeds {
+    state.teams.get(team_id) is some(managed) and managed.manager == viewer.id
+  }
+
+  team = error.found(state.teams.get(team_id))
+  if team.manager != viewer.id {
+    fail error.forbidden("Only the team's manager may do that.", code: "not_your_team")
+  }
+
+  stored = state.plans.get(team_id) else panic("every team has a plan")
+  stored.read(private_rows.read_as(team_id)) else panic("a plan belongs to its team")
+}

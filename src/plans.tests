@@ -1,0 +1,81 @@
+import tasks
+import server/scenarios { kill, start }
+import ./scenes { Manager, commissioner, new_manager, sign_up, with_server }
+
+with scenarios
+
+const lineup = `{"batting_order":[13,12,11,10,9,8,7,6,5],"rotation":[18,14]}`
+const tired_pitcher = `{"action":"replace_pitcher","bring_in":22,"when":{"lead":{"min":1,"max":2},"fatigue":{"min":60}}}`
+
+fn listing(instruction: Str, times: Int = 1) -> Text {
+  "\{\"instructions\":[{List.filled(times, instruction).join(",")}]}"
+}
+
+test "a lineup and instructions that are sent at once are both kept" {
+  with_server(() => {
+    Manager { client, team } = new_manager(commissioner(), "ann", "Owls")
+    statuses = simulate(only: [], () => tasks.map_index(2, i => {
+      reply = if i == 0 {
+        client.put("{team}/lineup", lineup)
+      } else {
+        client.put("{team}/instructions", listing(tired_pitcher))
+      }
+
+      reply.status()
+    }))
+
+    expect statuses == [200, 200]
+
+    kill()
+    start([])
+    saved = client.get("{team}/plan")
+    expect saved.json_at("lineup") == lineup
+    expect saved.json_at("instructions") == "[{tired_pitcher}]"
+  })
+}
+
+test "a plan that can't be played is refused, and the old one stands" {
+  with_server(() => {
+    Manager { client, team } = new_manager(commissioner(), "ann", "Owls")
+    before = client.get("{team}/plan").body
+    for body in [
+      `{"batting_order":[1,2,3,4,5,6,7,8],"rotation":[14]}`,
+      `{"batting_order":[1,2,3,4,5,6,7,8,1],"rotation":[14]}`,
+      `{"batting_order":[1,2,3,4,5,6,7,8,14],"rotation":[15]}`,
+      `{"batting_order":[1,2,3,4,5,6,7,8,9],"rotation":[]}`,
+      `{"batting_order":[1,2,3,4,5,6,7,8,9],"rotation":[14,14]}`,
+      `{"batting_order":[1,2,3,4,5,6,7,8,9],"rotation":[13]}`,
+    ] {
+      expect client.put("{team}/lineup", body).status() == 400
+    }
+
+    for body in [
+      listing(`{"action":"pinch_hit","bring_in":22}`),
+      listing(`{"action":"pinch_hit","bring_in":10,"when":{"innings":{"min":7}}}`),
+      listing(tired_pitcher, times: 101),
+    ] {
+      expect client.put("{team}/instructions", body).status() == 400
+    }
+
+    expect client.get("{team}/plan").body == before
+  })
+}
+
+test "a plan is for whoever manages the team now" {
+  with_server(() => {
+    boss = commissioner()
+    Manager { client: ann, team } = new_manager(boss, "ann", "Owls")
+    (bo, cy) = (new_manager(boss, "bo", "Moles").client, sign_up("cy"))
+    expect ann.put("{team}/lineup", lineup).status() == 200
+
+    expect cy.put("{team}/manager", `{"manager":"cy"}`).status() == 403
+    expect boss.put("{team}/manager", `{"manager":"bo"}`).status() == 409
+    expect boss.put("{team}/manager", `{"manager":"cy"}`).text_at("manager") == "cy"
+    expect cy.get("{team}/plan").json_at("lineup") == lineup
+    for other in [ann, bo, boss] {
+      expect other.get("{team}/plan").status() == 403
+      expect other.put("{team}/lineup", lineup).status() == 403
+      expect other.put("{team}/instructions", listing(tired_pitcher)).status() == 403
+    }
+  })
+}
