@@ -12,7 +12,9 @@ import server/private_rows
 import server/saved_state
 import ./access
 import ./accounts
+import ./games
 import ./plans
+import ./seasons
 import ./state { commissioner_role, database }
 import ./teams
 
@@ -23,6 +25,8 @@ fn add_routes(edit router: http.Router<Text>) {
   accounts.add_routes(edit router)
   teams.add_routes(edit router)
   plans.add_routes(edit router)
+  seasons.add_routes(edit router)
+  games.add_routes(edit router)
   router.health("/healthz", () => true)
 }
 

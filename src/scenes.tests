@@ -33,3 +33,19 @@ pub fn new_manager(boss: TestClient, name: Str, team_name: Str) -> Manager {
   client = sign_up(name)
   Manager { client, team: "/teams/{add_team(boss, team_name, name).text_at("id")}" }
 }
+
+pub data League { boss: TestClient, ann: Manager, bo: Manager }
+
+// Ann's Owls and Bo's Moles, with a season of this many nights ahead of them. The first is at 02:00
+// UTC on 2027-03-02, which is nearly 17 hours away.
+pub fn two_team_season(nights: Int) -> League {
+  boss = commissioner()
+  league = League {
+    boss,
+    ann: new_manager(boss, "ann", "Owls"),
+    bo: new_manager(boss, "bo", "Moles"),
+  }
+
+  expect boss.post("/seasons", json.object().put("rounds", nights).finish()).status() == 201
+  league
+}

@@ -6,6 +6,7 @@ import server/saved_state { Tx }
 import server/store
 import ./baseball/plan { Plan }
 import ./baseball/players { Roster }
+import ./baseball/scorebook { Score }
 
 pub const commissioner_role = 1
 pub const max_teams = 64
@@ -30,21 +31,41 @@ pub TeamIndexes is store.Indexes<Text, Team> {
   }
 }
 
+// `nights` has the time of each night's games.
+pub data Season { teams: List<Text>, nights: List<Moment>, nights_played: Size = 0 }
+
+// Returns none once the season is over.
+pub fn Season.next_night_at(self) -> Moment? { @nights.get(@nights_played) }
+
+pub type Night = Int where it >= 1
+
+// A season, a night in that season, and a game on that night. Each counts from 1.
+pub type GameKey = (Int, Int, Int)
+pub data Game { away: Text, home: Text, score: Score? = none }
+
 pub type State {
   pub teams: store.Table<Text, Team, store.InMemory, TeamIndexes> = store.Table(),
   // By team. A player's fatigue here is what they'll bring to the next night.
   pub rosters: store.Table<Text, Roster> = store.Table(),
   // By team, which is also each row's owner.
   pub plans: store.Table<Text, Private<Plan>> = store.Table(),
+  pub seasons: store.Table<Int, Season> = store.Table(),
+  pub games: store.Table<GameKey, Game> = store.Table(),
 }
 
 pub State is store.Tables
 
-// These two are for an id that's known to be a team's.
+// These three are for an id that's known to be a team's.
 pub fn State.team(self, id: Str) -> Team { @teams.get(id) else panic("a team is never removed") }
 
 pub fn State.roster(self, team_id: Str) -> Roster {
   @rosters.get(team_id) else panic("every team has a roster")
+}
+
+pub fn State.edit_roster(edit self, team_id: Str, change: fn(edit Roster)) {
+  var roster = @roster(team_id)
+  change(edit roster)
+  @rosters.put(team_id, roster)
 }
 
 pub const database = saved_state.Database<State>.new()
@@ -55,7 +76,8 @@ pub State is saved_state.Stored {
   // This runs after every change, whichever route or job made it. If a rule is broken, nothing is
   // saved.
   fn rules(before: State, after: State, edit tx: Tx) {
-    State { teams, rosters: _, plans } = after  // A new table won't compile until it's listed here.
+    // A new table won't compile until it's listed here.
+    State { teams, rosters: _, plans, seasons: _, games: _ } = after
 
     by_commissioner = teams.all_changes(before.teams, (_, _, _) => tx.role >= commissioner_role)
     tx.guard_rule("only the commissioner hands out teams", by_commissioner)

@@ -89,3 +89,8 @@ pub fn Roster.rest_overnight(edit self) {
   for edit batter in @batters { batter.rest() }
   for edit pitcher in @pitchers { pitcher.rest() }
 }
+
+pub fn Roster.rest_fully(edit self) {
+  for edit batter in @batters { batter.fatigue = 0 }
+  for edit pitcher in @pitchers { pitcher.fatigue = 0 }
+}

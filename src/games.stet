@@ -1,0 +1,41 @@
+// The routes for a season's schedule and its results.
+import error
+import json { Json }
+import server/http { Request, SignedIn }
+import server/verbs { Verbs }
+import ./baseball/scorebook { Score }
+import ./state { database, Game, GameKey, Night, State }
+
+pub fn add_routes(edit router: http.Router<Text>) {
+  router.read("GET /seasons/:season/nights/:night", show_night)
+}
+
+pub data TeamLabel is Json { id: Text, name: Text }
+
+pub fn label(state: State, id: Str) -> TeamLabel { TeamLabel { id, name: state.team(id).name } }
+
+// A game that hasn't been played has no score.
+pub data GameReply is Json { game: Int, away: TeamLabel, home: TeamLabel, score: Score? }
+
+fn game_reply(state: State, key: GameKey, game: Game) -> GameReply {
+  GameReply {
+    game: key.2,
+    away: label(state, game.away),
+    home: label(state, game.home),
+    score: game.score,
+  }
+}
+
+pub data NightReply is Json { night: Int, at: Moment, games: List<GameReply> }
+
+pub fn night_reply(state: State, season: Int, night: Night) -> NightReply {
+  times = error.found(state.seasons.get(season)).nights
+  at = error.found(times.get(night - 1))
+  games =
+    state.games.all().under((season, night)).map(row => game_reply(state, row.key(), row.value()))
+  NightReply { night, at, games }
+}
+
+fn show_night(_: SignedIn<Text>, request: Request, season: Int, night: Night) -> NightReply {
+  database.read(request, state => night_reply(state, season, night))
+}

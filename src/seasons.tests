@@ -1,0 +1,47 @@
+import tasks
+import server/scenarios
+import ./scenes { League, commissioner, new_manager, two_team_season, with_server }
+
+test "the commissioner begins one season at a time" with scenarios {
+  with_server(() => {
+    boss = commissioner()
+    ann = new_manager(boss, "ann", "Owls").client
+    expect boss.post("/seasons", `{"rounds":1}`).text_at("error") == "too_few_teams"
+
+    _ = (new_manager(boss, "bo", "Moles"), new_manager(boss, "cy", "Newts"))
+    expect ann.post("/seasons", `{"rounds":1}`).status() == 403
+    expect boss.post("/seasons", `{"rounds":123}`).text_at("error") == "season_too_long"
+    for body in [`{"rounds":0}`, `{"rounds":1,"hour":24}`, `{"rounds":1,"time_zone":"Mars"}`] {
+      expect boss.post("/seasons", body).status() == 400
+    }
+
+    wanted = `{"rounds":2,"hour":22,"time_zone":"America/Chicago"}`
+    statuses =
+      simulate(only: [], () => tasks.map_index(2, _ => boss.post("/seasons", wanted).status()))
+    expect statuses.sorted() == [201, 409]
+    expect ann.get("/seasons").json_at("seasons")
+      == `[{"season":1,"nights":6,"nights_played":0,"next_night_at":"2027-03-02T04:00:00.000Z"}]`
+    expect ann.get("/seasons/1/nights/6").int_at("games.size") == 1
+    for path in ["/seasons/2", "/seasons/1/nights/0", "/seasons/1/nights/7"] {
+      expect ann.get(path).status() == 404
+    }
+  })
+}
+
+test "a team that's added during a season plays in the next" with scenarios {
+  with_server(() => {
+    League { boss, ann, .. } = two_team_season(5)
+    _ = new_manager(boss, "cy", "Newts")
+    expect ann.client.post("/seasons/1/end", "").status() == 403
+    expect boss.post("/seasons/1/end", "").int_at("nights") == 0
+    expect boss.get("/seasons/1/nights/1").status() == 404
+    expect boss.post("/seasons", `{"rounds":1}`).int_at("nights") == 3
+  })
+}
+
+test "there's one game time each day, even when the clocks skip or repeat its hour" {
+  chicago = tzdata.load("America/Chicago") else panic("that's a zone")
+  new_year = time.parse("2027-01-01T12:00:00Z") else panic("that's a time")
+  dates = game_times(chicago, each(0, 1, 2, 23), new_year, 366).map(it => chicago.to_local(it).date)
+  for i in 1..366 { expect time.days_between(dates[i - 1], dates[i]) == 1 }
+}
