@@ -3,11 +3,12 @@ import error
 import json { Json }
 import server/http { Request, SignedIn }
 import server/verbs { Verbs }
-import ./baseball/scorebook { Score }
+import ./baseball/scorebook { Score, Scorebook }
 import ./state { database, Game, GameKey, Night, State }
 
 pub fn add_routes(edit router: http.Router<Text>) {
   router.read("GET /seasons/:season/nights/:night", show_night)
+  router.read("GET /seasons/:season/nights/:night/games/:game", show_game)
 }
 
 pub data TeamLabel is Json { id: Text, name: Text }
@@ -38,4 +39,28 @@ pub fn night_reply(state: State, season: Int, night: Night) -> NightReply {
 
 fn show_night(_: SignedIn<Text>, request: Request, season: Int, night: Night) -> NightReply {
   database.read(request, state => night_reply(state, season, night))
+}
+
+data PlayedReply is Json { away: TeamLabel, home: TeamLabel, score: Score, scorebook: Scorebook }
+
+fn played_game(state: State, key: GameKey) -> PlayedReply {
+  Game { away, home, .. } = error.found(state.games.get(key))
+  book = state.scorebooks.get(key)
+    else fail error.new(404, "That game hasn't been played yet.", code: "not_played")
+  PlayedReply {
+    away: label(state, away),
+    home: label(state, home),
+    score: book.score(),
+    scorebook: book,
+  }
+}
+
+fn show_game(
+  _: SignedIn<Text>,
+  request: Request,
+  season: Int,
+  night: Night,
+  game: Int,
+) -> PlayedReply {
+  database.read(request, state => played_game(state, (season, night, game)))
 }

@@ -13,19 +13,21 @@ import server/saved_state
 import ./access
 import ./accounts
 import ./games
+import ./nights
 import ./plans
 import ./seasons
 import ./state { commissioner_role, database }
 import ./teams
 
-// A saved plan is only opened for its team's manager.
-claim never uses private_rows.read_as except [access.managed_plan]
+// A saved plan is only opened for its team's manager, or to play a game.
+claim never uses private_rows.read_as except [access.managed_plan, nights.play_game]
 
 fn add_routes(edit router: http.Router<Text>) {
   accounts.add_routes(edit router)
   teams.add_routes(edit router)
   plans.add_routes(edit router)
   seasons.add_routes(edit router)
+  nights.add_routes(edit router)
   games.add_routes(edit router)
   router.health("/healthz", () => true)
 }

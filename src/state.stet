@@ -6,7 +6,7 @@ import server/saved_state { Tx }
 import server/store
 import ./baseball/plan { Plan }
 import ./baseball/players { Roster }
-import ./baseball/scorebook { Score }
+import ./baseball/scorebook { Score, Scorebook }
 
 pub const commissioner_role = 1
 pub const max_teams = 64
@@ -31,11 +31,17 @@ pub TeamIndexes is store.Indexes<Text, Team> {
   }
 }
 
-// `nights` has the time of each night's games.
+// `nights` has the time that each night's games were played, or will be.
 pub data Season { teams: List<Text>, nights: List<Moment>, nights_played: Size = 0 }
 
 // Returns none once the season is over.
 pub fn Season.next_night_at(self) -> Moment? { @nights.get(@nights_played) }
+
+pub data SeasonIndexes { next_night: store.Due }
+
+pub SeasonIndexes is store.Indexes<Int, Season> {
+  fn add_keys(edit self, _number: Int, season: Season) { @next_night.add(season.next_night_at()) }
+}
 
 pub type Night = Int where it >= 1
 
@@ -49,8 +55,9 @@ pub type State {
   pub rosters: store.Table<Text, Roster> = store.Table(),
   // By team, which is also each row's owner.
   pub plans: store.Table<Text, Private<Plan>> = store.Table(),
-  pub seasons: store.Table<Int, Season> = store.Table(),
+  pub seasons: store.Table<Int, Season, store.InMemory, SeasonIndexes> = store.Table(),
   pub games: store.Table<GameKey, Game> = store.Table(),
+  pub scorebooks: store.Table<GameKey, Scorebook> = store.Table(),
 }
 
 pub State is store.Tables
@@ -77,7 +84,7 @@ pub State is saved_state.Stored {
   // saved.
   fn rules(before: State, after: State, edit tx: Tx) {
     // A new table won't compile until it's listed here.
-    State { teams, rosters: _, plans, seasons: _, games: _ } = after
+    State { teams, rosters: _, plans, seasons: _, games, scorebooks } = after
 
     by_commissioner = teams.all_changes(before.teams, (_, _, _) => tx.role >= commissioner_role)
     tx.guard_rule("only the commissioner hands out teams", by_commissioner)
@@ -87,5 +94,9 @@ pub State is saved_state.Stored {
     })
 
     tx.guard_rule("once a team exists, only its manager changes its plan", by_manager)
+
+    results_stand = games.all_old_rows(before.games, game => game.score is none)
+      and scorebooks.all_old_rows(before.scorebooks, _ => false)
+    tx.guard_rule("a game that has been played never changes", results_stand)
   }
 }

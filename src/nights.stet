@@ -1,0 +1,73 @@
+// Plays each night's games. A whole night is one change, so a crash can't leave it half played.
+import error
+import random { Rng }
+import server/http { Request, Response, Staff }
+import server/jobs
+import server/private_rows
+import server/saved_state { Tx }
+import server/verbs { Verbs }
+import ./baseball/game { Entrant }
+import ./games
+import ./state { database, Game, GameKey, Night, State }
+
+pub fn add_routes(edit router: http.Router<Text>) {
+  router.background(
+    () => jobs.when_due(
+      database,
+      state => state.seasons.times(it => it.next_night),
+      play_next_night,
+    )
+  )
+  router.write("POST /seasons/:season/nights/:night/play", play_early)
+}
+
+// The path names the night, so a request that's repeated, or that races the clock, can't play two.
+fn play_early(caller: Staff<Text>, request: Request, season: Int, night: Night) -> Response {
+  database.write(request, caller, (state, tx) => {
+    current = error.found(state.seasons.get(season))
+    if night > current.nights.size { fail error.not_found() }
+    if night <= current.nights_played {
+      fail error.conflict("Night {night} has been played.", code: "already_played")
+    }
+
+    if night > current.nights_played + 1 {
+      fail error.conflict("Night {current.nights_played + 1} comes first.", code: "not_next")
+    }
+
+    play_next_night(edit state, edit tx, season)
+    http.json_of(200, games.night_reply(state, season, night))
+  })
+}
+
+fn play_next_night(edit state: State, edit tx: Tx, season_number: Int) {
+  var season = state.seasons.get(season_number) else panic("a season is never removed")
+  night = season.nights_played + 1
+
+  // The seed is new each night, so a manager can't try out plans against the dice in advance.
+  var rng = random.new(Random.bytes(8).load_le64(0))
+  for key in state.games.all().under((season_number, night)).keys() {
+    play_game(edit state, edit rng, key)
+  }
+
+  for team in season.teams { state.edit_roster(team, roster => roster.rest_overnight()) }
+
+  season.nights[night - 1] = tx.now
+  season.nights_played = night
+  state.seasons.put(season_number, season)
+  tx.log_after_commit("played night {night} of season {season_number}")
+}
+
+pub fn play_game(edit state: State, edit rng: Rng, key: GameKey) {
+  Game { away, home, .. } = state.games.get(key) else panic("the game is on the schedule")
+  played = game.play(edit rng, entrant(state, away), entrant(state, home))
+  state.rosters.put(away, played.away)
+  state.rosters.put(home, played.home)
+  state.games.put(key, Game { away, home, score: played.book.score() })
+  state.scorebooks.insert(key, played.book)
+}
+
+fn entrant(state: State, team_id: Str) -> Entrant {
+  stored = state.plans.get(team_id) else panic("every team has a plan")
+  plan = stored.read(private_rows.read_as(team_id)) else panic("a plan belongs to its team")
+  Entrant { roster: state.roster(team_id), plan }
+}

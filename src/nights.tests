@@ -1,0 +1,158 @@
+import json
+import tasks
+import server/scenarios { TestClient, becomes_true, day, kill, move_clock, start, wait }
+import ./baseball/players { Roster }
+import ./baseball/scorebook { Club, Scorebook }
+import ./scenes { League, commissioner, new_manager, two_team_season, with_server }
+
+with scenarios
+
+fn nights_played(client: TestClient) -> Int { client.get("/seasons/1").int_at("nights_played") }
+
+fn roster_at(client: TestClient, team: Str) -> Roster {
+  json.decode<Roster>(client.get(team).json_at("roster"))
+}
+
+test "a night's games are played at its hour, and missed nights when the server is back" {
+  with_server(() => {
+    League { boss, .. } = two_team_season(5)
+    wait(16h + 59m)
+    expect boss.get("/seasons/1/nights/1/games/1").text_at("error") == "not_played"
+    wait(2m)
+    expect nights_played(boss) == 1
+
+    kill()
+    move_clock(day * 2)
+    start([])
+    wait(1m)
+    expect nights_played(boss) == 3
+
+    move_clock(day * -3)
+    wait(day)
+    expect nights_played(boss) == 3
+
+    wait(day * 6)
+    expect nights_played(boss) == 5
+    expect boss.get("/seasons/1").json_at("next_night_at") == "null"
+  })
+}
+
+test "a game follows the plan that the manager left" {
+  with_server(() => {
+    League { boss, ann, .. } = two_team_season(1)
+    lineup = `{"batting_order":[9,8,7,6,5,4,3,2,1],"rotation":[18]}`
+    pinch_hit = `{"instructions":[{"action":"pinch_hit","bring_in":13,"when":{"replacing":7}}]}`
+    expect ann.client.put("{ann.team}/lineup", lineup).status() == 200
+    expect ann.client.put("{ann.team}/instructions", pinch_hit).status() == 200
+    wait(day)
+
+    played = boss.get("/seasons/1/nights/1/games/1")
+    expect played.text_at("away.name") == "Owls"
+    expect played.json_at("scorebook.away_starters")
+      == `{"batting_order":[9,8,7,6,5,4,3,2,1],"pitcher":18}`
+    expect played.json_at("scorebook.halves.0.events.2")
+      == `{"type":"substitution","club":"away","action":"pinch_hit","leaving":7,"entering":13,"instruction":1}`
+    expect played.json_at("score") == boss.get("/seasons/1/nights/1").json_at("games.0.score")
+  })
+}
+
+// Works out from a game's scorebook how tired a team should be the next day.
+fn morning_after(evening: Roster, book: Scorebook, club: Club) -> Roster {
+  var roster = copy evening
+  for half in book.halves {
+    for event in half.events {
+      :play(play) = event else continue
+      if half.batting == club {
+        roster.batter(play.batter).tire()
+      } else {
+        roster.pitcher(play.pitcher).tire(play.pitches)
+      }
+    }
+  }
+
+  roster.rest_overnight()
+  roster
+}
+
+test "fatigue carries from night to night, and a team with the night off rests too" {
+  with_server(() => {
+    boss = commissioner()
+    teams = ["ann", "bo", "cy"].map(name => new_manager(boss, name, name).team)
+    expect boss.post("/seasons", `{"rounds":2}`).status() == 201
+    var expected = teams.map(team => roster_at(boss, team))
+    for night in 1..=6 {
+      expect boss.post("/seasons/1/nights/{night}/play", "").status() == 200
+      played = boss.get("/seasons/1/nights/{night}/games/1")
+      book = json.decode<Scorebook>(played.json_at("scorebook"))
+      for i, team in teams {
+        if Club.all.first_where(it => team.ends_with(played.text_at("{it.name}.id")))
+            is some(club) {
+          expected[i] = morning_after(expected[i], book, club)
+          expect expected[i].pitchers.any(it => it.fatigue > 0)
+        } else {
+          expected[i].rest_overnight()
+        }
+
+        expect roster_at(boss, team) == expected[i]
+      }
+    }
+
+    // Everyone begins a season fresh.
+    expect boss.post("/seasons", `{"rounds":1}`).status() == 201
+    for team in teams {
+      roster = roster_at(boss, team)
+      expect roster.batters.all(it => it.fatigue == 0)
+        and roster.pitchers.all(it => it.fatigue == 0)
+    }
+  })
+}
+
+test "the commissioner can play only the next night early, and only once" {
+  with_server(() => {
+    League { boss, ann, .. } = two_team_season(3)
+    expect ann.client.post("/seasons/1/nights/1/play", "").status() == 403
+    expect boss.post("/seasons/1/nights/2/play", "").text_at("error") == "not_next"
+    expect boss.post("/seasons/1/nights/4/play", "").status() == 404
+    statuses = simulate(
+      only: [],
+      () => tasks.map_index(2, _ => boss.post("/seasons/1/nights/1/play", "").status()),
+    )
+    expect statuses.sorted() == [200, 409]
+
+    move_clock(day)
+    wait(5s)
+    expect nights_played(boss) == 1
+  })
+}
+
+test "a season that's ended early keeps its results, and plays no more" {
+  with_server(() => {
+    League { boss, .. } = two_team_season(3)
+    first = boss.post("/seasons/1/nights/1/play", "").body
+    expect boss.post("/seasons/1/end", "").int_at("nights") == 1
+    wait(day * 4)
+    expect nights_played(boss) == 1 and boss.get("/seasons/1/nights/1").body == first
+    expect boss.get("/seasons/1/nights/2/games/1").text_at("error") == "not_found"
+  })
+}
+
+test "whatever fails as the commissioner races the clock, the night is played exactly once" {
+  set_time_limit(5m)
+  with_server(() => {
+    League { boss, .. } = two_team_season(3)
+    early = simulate(() => {
+      move_clock(17h)
+      reply = boss.post("/seasons/1/nights/1/play", "")
+      wait(3s)
+      reply
+    })
+
+    expect becomes_true(5m, () => nights_played(boss) > 0)
+    wait(5s)
+    expect nights_played(boss) == 1
+    night = boss.get("/seasons/1/nights/1")
+    expect night.json_at("games.0.score")
+      == boss.get("/seasons/1/nights/1/games/1").json_at("score")
+    if early.end is :status(200) { expect early.body == night.body }
+  })
+}
