@@ -17,6 +17,7 @@ import ./nights
 import ./plans
 import ./seasons
 import ./state { commissioner_role, database }
+import ./statistics
 import ./teams
 
 // A saved plan is only opened for its team's manager, or to play a game.
@@ -29,6 +30,7 @@ fn add_routes(edit router: http.Router<Text>) {
   seasons.add_routes(edit router)
   nights.add_routes(edit router)
   games.add_routes(edit router)
+  statistics.add_routes(edit router)
   router.health("/healthz", () => true)
 }
 

@@ -7,6 +7,7 @@ import server/private_rows
 import server/saved_state { Tx }
 import server/verbs { Verbs }
 import ./baseball/game { Entrant }
+import ./baseball/scorebook { Club, Scorebook }
 import ./games
 import ./state { database, Game, GameKey, Night, State }
 
@@ -63,7 +64,15 @@ pub fn play_game(edit state: State, edit rng: Rng, key: GameKey) {
   state.rosters.put(away, played.away)
   state.rosters.put(home, played.home)
   state.games.put(key, Game { away, home, score: played.book.score() })
+  add_to_totals(edit state, key.0, away, played.book, :away)
+  add_to_totals(edit state, key.0, home, played.book, :home)
   state.scorebooks.insert(key, played.book)
+}
+
+fn add_to_totals(edit state: State, season: Int, team_id: Str, book: Scorebook, club: Club) {
+  var totals = state.totals_of(season, team_id)
+  totals.add_game(book, club)
+  state.totals.put((season, team_id), totals)
 }
 
 fn entrant(state: State, team_id: Str) -> Entrant {

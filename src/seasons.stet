@@ -7,6 +7,7 @@ import zone { Zone }
 import server/http { Created, Reply, Request, Response, SignedIn, Staff }
 import server/verbs { Verbs }
 import ./baseball/schedule
+import ./baseball/totals { Totals }
 import ./state { database, Game, Season, State }
 
 pub fn add_routes(edit router: http.Router<Text>) {
@@ -98,7 +99,11 @@ fn add_season(edit state: State, number: Int, season: Season) {
     }
   }
 
-  for team in teams { state.edit_roster(team, roster => roster.rest_fully()) }
+  for team in teams {
+    state.edit_roster(team, roster => roster.rest_fully())
+    state.totals.insert((number, team), Totals {})
+  }
+
   state.seasons.insert(number, season)
 }
 

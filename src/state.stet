@@ -7,6 +7,7 @@ import server/store
 import ./baseball/plan { Plan }
 import ./baseball/players { Roster }
 import ./baseball/scorebook { Score, Scorebook }
+import ./baseball/totals { Totals }
 
 pub const commissioner_role = 1
 pub const max_teams = 64
@@ -58,11 +59,13 @@ pub type State {
   pub seasons: store.Table<Int, Season, store.InMemory, SeasonIndexes> = store.Table(),
   pub games: store.Table<GameKey, Game> = store.Table(),
   pub scorebooks: store.Table<GameKey, Scorebook> = store.Table(),
+  // By season and team. Each game is added in the change that saves its scorebook.
+  pub totals: store.Table<(Int, Text), Totals> = store.Table(),
 }
 
 pub State is store.Tables
 
-// These three are for an id that's known to be a team's.
+// These are for an id that's known to be a team's.
 pub fn State.team(self, id: Str) -> Team { @teams.get(id) else panic("a team is never removed") }
 
 pub fn State.roster(self, team_id: Str) -> Roster {
@@ -75,6 +78,10 @@ pub fn State.edit_roster(edit self, team_id: Str, change: fn(edit Roster)) {
   @rosters.put(team_id, roster)
 }
 
+pub fn State.totals_of(self, season: Int, team_id: Str) -> Totals {
+  @totals.get((season, team_id)) else panic("every team in a season has totals")
+}
+
 pub const database = saved_state.Database<State>.new()
 
 pub State is saved_state.Stored {
@@ -84,7 +91,7 @@ pub State is saved_state.Stored {
   // saved.
   fn rules(before: State, after: State, edit tx: Tx) {
     // A new table won't compile until it's listed here.
-    State { teams, rosters: _, plans, seasons: _, games, scorebooks } = after
+    State { teams, rosters: _, plans, seasons: _, games, scorebooks, totals: _ } = after
 
     by_commissioner = teams.all_changes(before.teams, (_, _, _) => tx.role >= commissioner_role)
     tx.guard_rule("only the commissioner hands out teams", by_commissioner)

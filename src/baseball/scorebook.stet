@@ -11,7 +11,11 @@ pub table Club.other(self) -> Club {
   :home => :away
 }
 
-pub data Runners { first: BatterNumber?, second: BatterNumber?, third: BatterNumber? }
+pub data Runners {
+  first: BatterNumber? = none,
+  second: BatterNumber? = none,
+  third: BatterNumber? = none,
+}
 
 // `outs` and `on_base` are as the play left them.
 pub data Play {
@@ -59,4 +63,11 @@ pub fn Scorebook.score(self) -> Score { Score { away: @runs(:away), home: @runs(
 
 pub fn Scorebook.runs(self, club: Club) -> Int {
   @halves.sum(half => if half.batting == club { half.runs } else { 0 })
+}
+
+pub fn Scorebook.starters(self, club: Club) -> read Starters {
+  match club {
+    :away => @away_starters
+    :home => @home_starters
+  }
 }
