@@ -1,4 +1,4 @@
-// The route for the players' totals in a season.
+// The routes for a season's player totals and standings.
 import error
 import format { Flat }
 import json { Json }
@@ -7,9 +7,11 @@ import server/verbs { Verbs }
 import ./baseball/totals { Average, Batting, Pitching, RunAverage }
 import ./games { TeamLabel }
 import ./state { database, State }
+import ./baseball/standings { GamesBehind, Record }
 
 pub fn add_routes(edit router: http.Router<Text>) {
-  router.read("GET /seasons/:season/totals", show)
+  router.read("GET /seasons/:season/totals", show_totals)
+  router.read("GET /seasons/:season/standings", show_standings)
 }
 
 data BatterLine { number: Int, name: Text, average: Average?, counts: Flat<Batting> }
@@ -20,7 +22,7 @@ data TotalsReply is Json { teams: List<TeamTotals> }
 // `team` is an id. Without it, every team is listed.
 data Wanted is http.Query { team: Text? }
 
-fn show(_: SignedIn<Text>, request: Request, season: Int, wanted: Wanted) -> TotalsReply {
+fn show_totals(_: SignedIn<Text>, request: Request, season: Int, wanted: Wanted) -> TotalsReply {
   database.read(request, state => {
     teams = error.found(state.seasons.get(season)).teams
       .filter(id => wanted.team is none or wanted.team == id)
@@ -53,4 +55,36 @@ fn team_totals(state: State, season: Int, team_id: Str) -> TeamTotals {
   })
 
   TeamTotals { team: games.label(state, team_id), batters, pitchers }
+}
+
+data Standing { place: Int, team: TeamLabel, record: Flat<Record>, games_behind: GamesBehind }
+
+data StandingsReply is Json { standings: List<Standing> }
+
+fn show_standings(_: SignedIn<Text>, request: Request, season: Int) -> StandingsReply {
+  database.read(request, state => {
+    by_team = records(state, season)
+    league = by_team.values()
+    var rows = by_team.map((id, record) => Standing {
+      place: record.place(league),
+      team: games.label(state, id),
+      record: Flat(record),
+      games_behind: record.games_behind(league),
+    })
+
+    rows.sort_by(row => (row.place, row.team.name[..]))
+    StandingsReply { standings: rows }
+  })
+}
+
+fn records(state: State, season: Int) -> Map<Text, Record> {
+  var by_team = Map<Text, Record>()
+  for id in error.found(state.seasons.get(season)).teams { by_team[id] = Record {} }
+  for game in state.games.all().under(season).values() {
+    score = game.score else continue
+    by_team[game.away].add_game(score.away, score.home)
+    by_team[game.home].add_game(score.home, score.away)
+  }
+
+  by_team
 }

@@ -39,3 +39,37 @@ test "a season's totals agree with its play-by-play" with scenarios {
     expect team.pitchers.sum(it => it.counts.value.runs) == pitched.sum(it => it.scored.size)
   })
 }
+
+test "the standings agree with the play-by-play" with scenarios {
+  with_server(() => {
+    League { boss, .. } = two_team_season(9)
+    expect boss.get("/seasons/1/standings").int_at("standings.1.place") == 1
+    expect boss.get("/seasons/2/standings").status() == 404
+
+    var wins: Map<Text, Int> = Map.of_pairs([("Owls", 0), ("Moles", 0)]), runs = Map<Text, Int>()
+    for night in 1..=7 {
+      expect boss.post("/seasons/1/nights/{night}/play", "").status() == 200
+      played = boss.get("/seasons/1/nights/{night}/games/1")
+      var home_lead = 0
+      for half in json.decode<Scorebook>(played.json_at("scorebook")).halves {
+        runs.get_or_insert(played.text_at("{half.batting.name}.name"), 0) += half.runs
+        home_lead += if half.batting is :home { half.runs } else { -half.runs }
+      }
+
+      winner = played.text_at(if home_lead > 0 { "home.name" } else { "away.name" })
+      wins.increment(winner)
+    }
+
+    rows = json.decode<StandingsReply>(boss.get("/seasons/1/standings").body).standings
+    expect rows.map(it => it.place) == [1, 2] and wins[rows[0].team.name] >= 4
+    for i, row in rows {
+      (name, rival) = (row.team.name, rows[1 - i].team.name)
+      expect row.record.value == Record {
+        wins: wins[name],
+        losses: wins[rival],
+        runs_for: runs[name],
+        runs_against: runs[rival],
+      }
+    }
+  })
+}
