@@ -3,12 +3,14 @@ import error
 import json { Json }
 import server/http { Request, SignedIn }
 import server/verbs { Verbs }
+import ./baseball/play_by_play { Cast }
 import ./baseball/scorebook { Score, Scorebook }
 import ./state { database, Game, GameKey, Night, State }
 
 pub fn add_routes(edit router: http.Router<Text>) {
   router.read("GET /seasons/:season/nights/:night", show_night)
   router.read("GET /seasons/:season/nights/:night/games/:game", show_game)
+  router.read("GET /seasons/:season/nights/:night/games/:game/play-by-play", tell_game)
 }
 
 pub data TeamLabel is Json { id: Text, name: Text }
@@ -63,4 +65,24 @@ fn show_game(
   game: Int,
 ) -> PlayedReply {
   database.read(request, state => played_game(state, (season, night, game)))
+}
+
+fn tell_game(
+  _: SignedIn<Text>,
+  request: Request,
+  season: Int,
+  night: Night,
+  game: Int,
+) -> http.Response {
+  database.read(request, state => {
+    played = played_game(state, (season, night, game))
+    http.text(
+      200,
+      play_by_play.tell(played.scorebook, cast(state, played.away), cast(state, played.home)),
+    )
+  })
+}
+
+fn cast(state: State, team: TeamLabel) -> Cast {
+  Cast { name: team.name, roster: state.roster(team.id) }
 }

@@ -53,6 +53,10 @@ test "a game follows the plan that the manager left" {
     expect played.json_at("scorebook.halves.0.events.2")
       == `{"type":"substitution","club":"away","action":"pinch_hit","leaving":7,"entering":13,"instruction":1}`
     expect played.json_at("score") == boss.get("/seasons/1/nights/1").json_at("games.0.score")
+
+    owls = roster_at(boss, ann.team)
+    story = ann.client.get("/seasons/1/nights/1/games/1/play-by-play")
+    expect story.contains("Owls: {owls.name_of(13)} pinch-hits for {owls.name_of(7)}")
   })
 }
 
