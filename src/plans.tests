@@ -61,17 +61,20 @@ test "a plan that can't be played is refused, and the old one stands" {
   })
 }
 
-test "a plan is for whoever manages the team now" {
+test "a plan is for the team's manager, and doesn't pass to the next one" {
   with_server(() => {
     boss = commissioner()
     Manager { client: ann, team } = new_manager(boss, "ann", "Owls")
     (bo, cy) = (new_manager(boss, "bo", "Moles").client, sign_up("cy"))
+    standard = ann.get("{team}/plan").body
     expect ann.put("{team}/lineup", lineup).status() == 200
+    expect boss.put("{team}/manager", `{"manager":"ann"}`).status() == 200
+    expect ann.get("{team}/plan").json_at("lineup") == lineup
 
     expect cy.put("{team}/manager", `{"manager":"cy"}`).status() == 403
     expect boss.put("{team}/manager", `{"manager":"bo"}`).status() == 409
     expect boss.put("{team}/manager", `{"manager":"cy"}`).text_at("manager") == "cy"
-    expect cy.get("{team}/plan").json_at("lineup") == lineup
+    expect cy.get("{team}/plan").body == standard
     for other in [ann, bo, boss] {
       expect other.get("{team}/plan").status() == 403
       expect other.put("{team}/lineup", lineup).status() == 403

@@ -97,10 +97,11 @@ pub State is saved_state.Stored {
     tx.guard_rule("only the commissioner hands out teams", by_commissioner)
 
     by_manager = plans.all_changes(before.plans, (id, _, _) => {
-      if before.teams.get(id) is some(team) { team.manager == tx.user_id } else { teams.has(id) }
+      manager = before.teams.get(id)?.manager
+      manager == tx.user_id or manager != teams.get(id)?.manager
     })
 
-    tx.guard_rule("once a team exists, only its manager changes its plan", by_manager)
+    tx.guard_rule("while a team keeps its manager, nobody else changes its plan", by_manager)
 
     results_stand = games.all_old_rows(before.games, game => game.score is none)
       and scorebooks.all_old_rows(before.scorebooks, _ => false)

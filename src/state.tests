@@ -31,7 +31,7 @@ test "only the commissioner hands out teams" {
   expect not is_allowed(each("ann", "bo", ""), state => state.teams.put("owls", team))
 }
 
-test "once a team exists, only its manager changes its plan" {
+test "while a team keeps its manager, nobody else changes its plan" {
   bare = Private("owls", Plan { ..plan.standard(), instructions: [] })
   expect is_allowed("ann", state => state.plans.put("owls", bare))
 

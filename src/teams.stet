@@ -60,18 +60,24 @@ fn create(caller: Staff<Text>, request: Request, new: NewTeam) -> Response {
     state.teams.insert(id, team)
     state.rosters.insert(id, roster)
     state.plans.insert(id, Private(id, plan.standard()))
-    Created(reply(tx.members, id, team, roster)).respond()
+    Created(reply(tx.members, id, team)).respond()
   })
 }
 
 data NewManager is Json { manager: Text }
 
-// For when a coworker leaves. The team keeps its players, its plan and its record.
+// For when a coworker leaves. The team keeps its players and its record, but not its plan, or the
+// commissioner could read a rival's by taking their team for a moment.
 fn hand_over(caller: Staff<Text>, request: Request, id: Str, new: NewManager) -> Response {
   database.write(request, caller, (state, tx) => {
     var team = error.found(state.teams.get(id))
-    team.manager = manager_for(state, tx, id, new.manager).id
-    state.teams.put(id, team)
+    manager = manager_for(state, tx, id, new.manager)
+    if manager.id != team.manager {
+      team.manager = manager.id
+      state.teams.put(id, team)
+      state.plans.put(id, Private(id, plan.standard()))
+    }
+
     http.json_of(200, reply(tx.members, id, team))
   })
 }

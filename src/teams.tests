@@ -40,12 +40,13 @@ test "a new team has made-up players, whom any coworker can look at" {
     (_, bo) = (sign_up("ann"), sign_up("bo"))
     created = add_team(commissioner(), "Owls", "ann")
     path = "/teams/{created.text_at("id")}"
-    expect created.int_at("roster.batters.size") == 13
-    expect created.int_at("roster.pitchers.size") == 9
+    team = bo.get(path)
+    expect team.int_at("roster.batters.size") == 13
+    expect team.int_at("roster.pitchers.size") == 9
 
     kill()
     start([])
-    expect bo.get(path).body == created.body
+    expect bo.get(path).body == team.body
     expect bo.get("/teams").text_at("teams.0.manager") == "ann"
     expect bo.get("/teams/nobody").status() == 404
     expect anonymous().get(path).status() == 401

@@ -1,0 +1,69 @@
+// These tests find each route by themselves, including any that's added later.
+import server/access_test { Customer }
+import server/request_search
+import server/scenarios
+import server/two_worlds
+import ./scenes { commissioner, log_in, new_manager, two_team_season, with_server }
+
+const lineup = `{"batting_order":[9,8,7,6,5,4,3,2,1],"rotation":[15,16]}`
+const pinch_hit = `{"instructions":[{"action":"pinch_hit","bring_in":13,"when":{"replacing":9}}]}`
+
+// A season of one night has been played, so every route has something to show.
+fn with_league(scene: fn()) {
+  with_server(() => {
+    expect two_team_season(1).boss.post("/seasons/1/nights/1/play", "").status() == 200
+    scene()
+  })
+}
+
+fn set_up_manager(name: Str) -> Customer {
+  boss = commissioner()
+  manager = new_manager(boss, name, "{name} team")
+  expect manager.client.put("{manager.team}/lineup", lineup).status() == 200
+  expect manager.client.put("{manager.team}/instructions", pinch_hit).status() == 200
+
+  season = boss.post("/seasons", `{"rounds":1}`).int_at("season")
+  expect boss.post("/seasons/{season}/nights/1/play", "").status() == 200
+  expect boss.post("/seasons/{season}/end", "").status() == 200
+
+  spare = log_in(name)
+  Customer {
+    people: [manager.client],
+    leavers: [(spare, spare.new_request("POST", "/logout", ""))],
+    staff: [boss],
+    staff_only: ["POST /teams", "PUT /teams/:id/manager", "POST /seasons/*"],
+  }
+}
+
+test "each route keeps managers apart" with scenarios {
+  set_time_limit(5m)
+  access_test.run(with_league, set_up_manager, [
+    :shared("GET /teams"),
+    :shared("GET /teams/:id"),
+    :shared("GET /seasons/*"),
+    // These are shirt numbers, which every team has, and not ids.
+    :shared_input("PUT /teams/:id/instructions", "bring_in"),
+    :shared_input("PUT /teams/:id/instructions", "replacing"),
+  ])
+}
+
+test "no sequence of requests breaks a rule" (seed: request_search.Seed) with scenarios {
+  request_search.run(with_league, seed, set_up_manager)
+}
+
+test "until the game, not even the commissioner can tell what a manager has planned"
+    with scenarios {
+  set_time_limit(5m)
+  two_worlds.run(
+    with_server,
+    worlds => {
+      boss = commissioner()
+      ann = new_manager(boss, "ann", "ann")
+      _ = worlds.secretly(owner: ann.client, outsiders: [boss], () => {
+        _ = ann.client.put("{ann.team}/lineup", lineup)
+        ann.client.put("{ann.team}/instructions", pinch_hit)
+      })
+    },
+    except: ["POST /seasons/:season/nights/:night/play"],
+  )
+}
