@@ -4,7 +4,7 @@
 - **Is "the one used" one instruction for each batter, or one for each kind of move?** One for each
   team before each batter. So a team can't pinch-hit and pinch-run before the same batter.
 - **May rivals read a team's lineup and instructions?** No, and nor may the commissioner, who may
-  manage a team too.
+  manage a team too. A game shows the lineup that played, and the number of each instruction used.
 - **What happens to nights that pass while the service is down?** They're played in order as soon
   as it's back, with a night's rest after each.
 - **Who counts as a coworker?** Anyone who can reach the service may sign up and read about the
@@ -18,3 +18,24 @@
 5. Each game is played once, and its result never changes, whatever happens to the server.
 6. The standings and the player totals agree with the play-by-play.
 7. Nobody but me reads or changes my team's lineup and instructions.
+
+## Other rules that a user would notice
+- A server holds one league, with up to 64 teams and one season under way, of up to 366 nights.
+- A coworker manages one team at most, and may leave up to 100 instructions.
+- A team's name has 1 to 40 characters, and can't match another's, whatever the case.
+- Teams and accounts are never deleted. A team that changes hands goes back to the standard plan, so
+  that the commissioner can't read a plan by taking its team.
+- A team that's added during a season first plays in the next. Everyone begins a season rested.
+- With an odd number of teams, one has each night off, and its players rest as usual.
+- A plan can be changed until the moment that its game is played.
+- An instruction is refused if it names the wrong kind of player, replaces a player with the same
+  one, or has a range that could never be met.
+- Nobody is replaced without an instruction, however tired. A substitute can be replaced in turn.
+- Playing a night early doesn't move the later nights.
+- A roster shows the fatigue that its players will bring to the next night, after their rest.
+- A game has nine innings, and as many more as it takes to break a tie. The home team stops batting
+  once it leads in the ninth or later, and every run on the winning play counts.
+- There are no fielding positions, errors, bunts or steals, and pitchers don't bat.
+- A pinch runner takes over the batter's trip, and is credited with the run.
+- A run is charged to the pitcher who let the runner on. None is batted in by a double play.
+- The standings go by wins less losses, and then by run difference. Teams still level share a place.

@@ -1,3 +1,107 @@
 # Sandlot Managers' League
 
-An HTTP service for an invented baseball league, which is played out batter by batter each night.
+An HTTP service for an office baseball league of made-up players. A commissioner hands out teams and
+begins a season. Each manager leaves a lineup and standing instructions. Every night the service
+plays the games one batter at a time, and in the morning there are play-by-play accounts, player
+totals and standings to read.
+
+## Running it
+
+    stet build
+    COMMISSIONER_NAME=kenesaw COMMISSIONER_PASSWORD='a long password' tmp/main
+
+It listens on `HOST` and `PORT` (127.0.0.1:8080), and keeps its data in the folder `DATA` (data).
+In another shell, this sets up a league and plays its first night without waiting for dark:
+
+```sh
+api() { curl -sS -H "Authorization: Bearer $1" -X "$2" "127.0.0.1:8080$3" ${4:+--json} ${4:+"$4"}; }
+field() { sed "s/.*\"$1\":\"\([^\"]*\)\".*/\1/"; }
+token() { curl -sS "127.0.0.1:8080$1" -d "name=$2&password=a long password" | field token; }
+
+boss=$(token /login kenesaw) ann=$(token /join ann) bo=$(token /join bo)
+owls=$(api $boss POST /teams '{"name": "Owls", "manager": "ann"}' | field id)
+api $boss POST /teams '{"name": "Moles", "manager": "bo"}'
+api $boss POST /seasons '{"rounds": 10, "hour": 2, "time_zone": "America/Chicago"}'
+
+api $ann PUT /teams/$owls/lineup '{"batting_order": [2,1,3,4,5,6,7,10,9], "rotation": [14,15,16,17]}'
+api $ann PUT /teams/$owls/instructions '{"instructions": [
+  {"action": "replace_pitcher", "bring_in": 21, "when": {"fatigue": {"min": 60}, "lead": {"min": 1, "max": 2}}},
+  {"action": "replace_pitcher", "bring_in": 18, "when": {"fatigue": {"min": 80}}},
+  {"action": "pinch_hit", "bring_in": 11, "when": {"inning": {"min": 7}, "replacing": 9}}]}'
+
+api $boss POST /seasons/1/nights/1/play
+api $bo GET /seasons/1/nights/1/games/1/play-by-play
+api $bo GET /seasons/1/standings
+```
+
+## Routes
+
+Bodies are JSON. An error has a code in `error` and a sentence in `message`. Seasons, nights and a
+night's games each count from 1.
+
+| Route | Who | What |
+|-|-|-|
+| `POST /join`, `POST /login` | anyone | Takes `name` and `password`, and returns a bearer `token` |
+| `POST /logout` | signed in | Ends the session |
+| `GET /teams`, `GET /teams/:id` | signed in | The teams, or one with its players' ratings and fatigue |
+| `POST /teams` | commissioner | Adds a team, from `name` and `manager` |
+| `PUT /teams/:id/manager` | commissioner | Hands it to another `manager` |
+| `GET /teams/:id/plan` | its manager | The lineup and instructions |
+| `PUT /teams/:id/lineup` | its manager | Sets `batting_order` and `rotation` |
+| `PUT /teams/:id/instructions` | its manager | Replaces the list of `instructions` |
+| `GET /seasons`, `GET /seasons/:s` | signed in | The nights played, and when the next is |
+| `POST /seasons` | commissioner | Begins one in which each pair meets `rounds` times, nightly at `hour` (2) in `time_zone` (UTC) |
+| `POST /seasons/:s/nights/:n/play` | commissioner | Plays the next night early |
+| `POST /seasons/:s/end` | commissioner | Calls off the nights that are left |
+| `GET /seasons/:s/nights/:n` | signed in | A night's games, with their scores once they're played |
+| `GET /seasons/:s/nights/:n/games/:g` | signed in | Every play and substitution. Add `/play-by-play` to read it as text |
+| `GET /seasons/:s/totals` | signed in | Player totals, for every team or for `?team=ID` |
+| `GET /seasons/:s/standings` | signed in | The standings |
+| `GET /healthz` | anyone | Whether the service is up |
+
+## Managing a team
+
+Batters wear 1 to 13, and are rated from 1 to 9 for contact, power, eye and speed. Pitchers wear 14
+to 22, and are rated for stuff, control and stamina. A batter does better against a pitcher of the
+other hand. Every team has the same total talent, and starts with a plan that can run by itself.
+
+**Fatigue** runs from 0 to 100. A pitcher gains 5 ÷ stamina a pitch, fades once past 40, and
+recovers 20 a night. A batter gains 2 for each trip to the plate, loses a point of each rating for
+every 20, and recovers a quarter each night. The best-rested pitcher in your rotation starts, and
+the one listed first if there's a tie.
+
+**Instructions.** Before each batter, the fielding team and then the batting team each use the first
+of their instructions that applies and is legal. Its `action` is `replace_pitcher`, `pinch_hit` or
+`pinch_run`. It's legal if the player in `bring_in` hasn't been in the game yet, and a pitcher who
+would leave has faced a batter. It applies if all that's in `when` holds:
+
+| Condition | Value | About |
+|-|-|-|
+| `inning`, `outs`, `runners` | `min`, `max` or both, inclusive | The game. `runners` is how many are on base |
+| `lead` | the same | Your runs less theirs |
+| `fatigue` | the same | The player who would leave |
+| `replacing` | a shirt number | The player who would leave |
+| `facing` | `left` or `right` | The other team's batter or pitcher |
+
+A pinch runner replaces the runner nearest to home who fits.
+
+## What's proved, and what isn't
+
+Proved, for every input:
+- In each half inning, every trip to the plate ends as an out, a run or a runner left on base, and
+  the scorebook's counts add up. A half ends with exactly three outs, unless the home team has just
+  won. No run scores on the third out.
+- The instruction that's chosen is the first that applies and is legal, and one is chosen if any
+  is. What counts as applying and as legal is only tested, as is asking before each batter.
+- During a game, a replaced player is never again in the batting order or on the mound, and no
+  batter has two places in the order.
+- Batting or pitching tires a player who isn't yet exhausted, and a player's rest is as given above.
+  Carrying that from one night to the next is only tested.
+- A saved plan is opened only for the team's manager, or to play a game.
+
+Checked on every change to the data: a played game never changes, only the commissioner hands out
+teams, and while a team keeps its manager nobody else changes its plan.
+
+Only tested: the odds, base running, the schedule, the players named in the scorebook, its wording,
+the totals, the standings, and that each night is played once through crashes and races. An
+umpire in the tests, written apart from the game, rechecks every line of generated games.
