@@ -1,5 +1,4 @@
 // Makes up a team's players. Every team gets the same amount of talent, spread differently.
-import arrays
 import random { Rng }
 import ./players { Batter, Hand, Pitcher, Rating, Roster, batter_count, pitcher_count }
 
@@ -31,13 +30,13 @@ pub fn new_roster(edit rng: Rng) -> Roster {
   lasts = rng.sample(last_names.words().list(), players.roster_size)
   names = List.filled_by(players.roster_size, i => "{firsts[i]} {lasts[i]}")
 
-  batters: [Batter; batter_count] = arrays.filled_by(i => {
+  batters = List.filled_by(batter_count, i => {
     (contact, power) = trade_off(edit rng, batter_talent[i])
     (eye, speed) = trade_off(edit rng, batter_talent[i])
     Batter { number: i + 1, name: names[i], hand: hand(edit rng), contact, power, eye, speed }
   })
 
-  pitchers: [Pitcher; pitcher_count] = arrays.filled_by(i => {
+  pitchers = List.filled_by(pitcher_count, i => {
     number = batter_count + i + 1
     (stuff, control) = trade_off(edit rng, pitcher_talent[i])
     stamina = pitcher_stamina[i]

@@ -43,7 +43,9 @@ pub data Pitcher {
 }
 
 // Both lists are in the order of the players' numbers.
-pub data Roster { batters: [Batter; batter_count], pitchers: [Pitcher; pitcher_count] }
+pub data Roster { batters: List<Batter>, pitchers: List<Pitcher> }
+  where batters.size == batter_count, pitchers.size == pitcher_count
+
 pub Roster is Json
 
 pub fn Roster.batter(self, number: BatterNumber) -> edit Batter { @batters[number - 1] }
