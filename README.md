@@ -95,8 +95,8 @@ Proved, for every input:
   is. What counts as applying and as legal is only tested, as is asking before each batter.
 - During a game, a replaced player is never again in the batting order or on the mound, and no
   batter has two places in the order.
-- Batting or pitching tires a player who isn't yet exhausted, and a player's rest is as given above.
-  Carrying that from one night to the next is only tested.
+- Tiring a player raises their fatigue unless it's at 100, and resting one lowers it as given above.
+  Tiring and resting the right players, and carrying that to the next night, are only tested.
 - A saved plan is opened only for the team's manager, or to play a game.
 
 Checked on every change to the data: a played game never changes, only the commissioner hands out
