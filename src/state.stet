@@ -94,14 +94,25 @@ pub State is saved_state.Stored {
     State { teams, rosters: _, plans, seasons: _, games, scorebooks, totals: _ } = after
 
     by_commissioner = teams.all_changes(before.teams, (_, _, _) => tx.role >= commissioner_role)
-    tx.guard_rule("only the commissioner hands out teams", by_commissioner)
+    kept_teams = tx.keeps_rule("only the commissioner hands out teams", by_commissioner)
+    proved require kept_teams
 
     by_manager = plans.all_changes(before.plans, (id, _, _) => {
       manager = before.teams.get(id)?.manager
       manager == tx.user_id or manager != teams.get(id)?.manager
     })
 
-    tx.guard_rule("while a team keeps its manager, nobody else changes its plan", by_manager)
+    kept_plans =
+      tx.keeps_rule("while a team keeps its manager, nobody else changes its plan", by_manager)
+    proved require kept_plans
+
+    // This goes by the teams, since a plan that's left as it was would pass to the new manager.
+    starts_afresh = teams.all_changes(before.teams, (id, was, now) => {
+      was?.manager == now?.manager or plans.get(id) == Private(id, plan.standard())
+    })
+
+    kept_fresh_start = tx.keeps_rule("a new manager starts with the standard plan", starts_afresh)
+    proved require kept_fresh_start
 
     results_stand = games.all_old_rows(before.games, game => game.score is none)
       and scorebooks.all_old_rows(before.scorebooks, _ => false)
