@@ -1,7 +1,7 @@
 // Who may read a team's plan. All else in the league is open to anyone who's signed in.
 import error
 import server/http
-import server/private_rows
+import server/private_rows { Private }
 import server/saved_state { Tx }
 import ./baseball/plan { Plan }
 import ./state { State }
@@ -23,9 +23,8 @@ pub fn writer_for(tx: Tx) -> Viewer {
 
 // Fails unless the viewer manages the team. The commissioner is no exception, being a rival too.
 pub fn managed_plan(state: State, viewer: Viewer, team_id: Str) -> Plan {
-  claim if succeeds {
-    state.teams.get(team_id) is some(managed) and managed.manager == viewer.id
-  }
+  claim succeeds == (state.teams.get(team_id) is some(managed) and managed.manager == viewer.id)
+  claim if succeeds { state.plans.get(team_id) == Private(team_id, result) }
 
   team = error.found(state.teams.get(team_id))
   if team.manager != viewer.id {
@@ -34,4 +33,28 @@ pub fn managed_plan(state: State, viewer: Viewer, team_id: Str) -> Plan {
 
   stored = state.plans.get(team_id) else panic("every team has a plan")
   stored.read(private_rows.read_as(team_id)) else panic("a plan belongs to its team")
+}
+
+// Replacing a team's plan makes no difference to what anyone else gets by asking for any plan, even
+// if that's a refusal. Nothing calls this, which is here to be proved.
+pub fn keeps_plan_secret(
+  edit state: State,
+  viewer: Viewer,
+  asked_id: Str,
+  team_id: Str,
+  other: Plan,
+) -> ProofOnly<Bool> fails nothing {
+  claim result
+
+  if state.teams.get(team_id)?.manager == viewer.id { return proof_only(true) }
+  before = ask_for_plan(state, viewer, asked_id)
+  state.plans.put(team_id, Private(team_id, other))
+  after = ask_for_plan(state, viewer, asked_id)
+  proof_only(identical(before, after))
+}
+
+type Answer = shown(Plan) | refused(error.Error)
+
+fn ask_for_plan(state: State, viewer: Viewer, team_id: Str) -> Answer {
+  :shown(managed_plan(state, viewer, team_id) catch refusal { return :refused(refusal) })
 }

@@ -20,8 +20,10 @@ import ./state { commissioner_role, database }
 import ./statistics
 import ./teams
 
-// A saved plan is only opened for its team's manager, or to play a game.
-claim never uses private_rows.read_as except [access.managed_plan, nights.play_game]
+// A saved plan is only opened for its team's manager, or to play a game as part of a night.
+claim never uses private_rows.read_as except [access.managed_plan, nights.entrant]
+claim never uses nights.entrant except [nights.play_game]
+claim never uses nights.play_game except [nights.play_next_night]
 
 fn add_routes(edit router: http.Router<Text>) {
   accounts.add_routes(edit router)

@@ -58,7 +58,7 @@ fn play_next_night(edit state: State, edit tx: Tx, season_number: Int) {
   tx.log_after_commit("played night {night} of season {season_number}")
 }
 
-pub fn play_game(edit state: State, edit rng: Rng, key: GameKey) {
+fn play_game(edit state: State, edit rng: Rng, key: GameKey) {
   Game { away, home, .. } = state.games.get(key) else panic("the game is on the schedule")
   played = game.play(edit rng, entrant(state, away), entrant(state, home))
   state.rosters.put(away, played.away)

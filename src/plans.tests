@@ -1,6 +1,10 @@
+import clock { FakeRandom }
 import tasks
 import server/scenarios { kill, start }
-import ./scenes { Manager, commissioner, new_manager, sign_up, with_server }
+import ./main
+import ./scenes {
+  League, Manager, commissioner, new_manager, sign_up, two_team_season, with_server,
+}
 
 with scenarios
 
@@ -81,4 +85,57 @@ test "a plan is for the team's manager, and doesn't pass to the next one" {
       expect other.put("{team}/instructions", listing(tired_pitcher)).status() == 403
     }
   })
+}
+
+// In both of these, only the second instruction is ever used. The first never applies, and the rest
+// apply but bring in a player who has already been in the game.
+const unused_relief = `
+  {"instructions":[
+  {"action":"replace_pitcher","bring_in":22,"when":{"lead":{"min":500}}},
+  {"action":"pinch_hit","bring_in":1,"when":{"replacing":7}},
+  {"action":"pinch_hit","bring_in":1,"when":{"replacing":6}}]}
+  `
+const unused_runners = `
+  {"instructions":[
+  {"action":"pinch_run","bring_in":2,"when":{"inning":{"min":400},"facing":"left"}},
+  {"action":"pinch_hit","bring_in":1,"when":{"replacing":7}},
+  {"action":"pinch_run","bring_in":12},
+  {"action":"replace_pitcher","bring_in":18}]}
+  `
+
+// Plays a night with the same dice each time, and returns what others can then read about it. The
+// teams' ids come from the clock, so they're left out.
+fn told_after(anns_lineup: Str, instructions: Str) -> List<Text> {
+  var told = List<Text>()
+  with Random = FakeRandom {} {
+    scenarios.run(main.main, settings: scenes.commissioner_settings, () => {
+      League { boss, ann, bo } = two_team_season(1)
+      expect ann.client.put("{ann.team}/lineup", anns_lineup).status() == 200
+      expect ann.client.put("{ann.team}/instructions", instructions).status() == 200
+      expect boss.post("/seasons/1/nights/1/play", "").status() == 200
+
+      game = "/seasons/1/nights/1/games/1"
+      expect boss.get("{game}/play-by-play").contains("by instruction 2.")
+      (owls, moles) = (ann.team.trim_prefix("/teams/"), bo.team.trim_prefix("/teams/"))
+      for path in [
+        game,
+        "{game}/play-by-play",
+        "/seasons/1/totals",
+        "/seasons/1/standings",
+        ann.team,
+        "{ann.team}/plan",
+      ] {
+        for outsider in [boss, bo.client] {
+          told.push(outsider.get(path).body.replace(owls, "owls").replace(moles, "moles"))
+        }
+      }
+    })
+  }
+
+  told
+}
+
+test "after the game, nobody can tell what the unused parts of a plan were" {
+  expect told_after(lineup, unused_relief)
+    == told_after(lineup.replace("14]", "21,15]"), unused_runners)
 }

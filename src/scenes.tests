@@ -3,12 +3,13 @@ import json
 import server/scenarios { Reply, TestClient, anonymous, as_user }
 import ./main
 
+pub const commissioner_settings: [Str; 2] = [
+  "COMMISSIONER_NAME=kenesaw",
+  "COMMISSIONER_PASSWORD=kenesaw password",
+]
+
 pub fn with_server(scene: fn()) {
-  scenarios.run(
-    main.main,
-    settings: ["COMMISSIONER_NAME=kenesaw", "COMMISSIONER_PASSWORD=kenesaw password"],
-    scene,
-  )
+  scenarios.run(main.main, settings: commissioner_settings, scene)
 }
 
 pub fn sign_up(name: Str) -> TestClient {

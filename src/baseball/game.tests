@@ -91,3 +91,32 @@ test "whatever the managers ask for, the umpire finds no fault" (seed: u64) {
     umpire.check_game(visitors, hosts, play(edit rng, visitors, hosts))
   }
 }
+
+// Returns the entrant with other instructions in place of all that the game didn't use.
+fn with_others_unused(edit rng: Rng, entrant: Entrant, book: Scorebook, club: Club) -> Entrant {
+  events = book.halves.flat_map(half => half.events)
+  var standing = List<Instruction>()
+  for index, kept in entrant.plan.instructions {
+    is_used = events.any(
+      it => it is :substitution(made) and made.club == club and made.instruction == index + 1
+    )
+    dormant = Conditions { inning: Range { min: 1_000 } }
+    standing.push(
+      if is_used { kept } else { Instruction { ..any_instruction(edit rng), when: dormant } }
+    )
+  }
+
+  Entrant { ..entrant, plan: Plan { ..entrant.plan, instructions: standing } }
+}
+
+test "instructions that aren't used leave no trace in the game" (seed: u64) {
+  var rng = random.new(seed)
+  visitors = any_entrant(edit rng)
+  hosts = any_entrant(edit rng)
+  var dice = copy rng, same_dice = copy rng
+  played = play(edit dice, visitors, hosts)
+  other_visitors = with_others_unused(edit rng, visitors, played.book, :away)
+  other_hosts = with_others_unused(edit rng, hosts, played.book, :home)
+  expect play(edit same_dice, other_visitors, other_hosts) == played
+  expect same_dice.below(1 << 60) == dice.below(1 << 60)
+}
