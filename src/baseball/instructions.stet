@@ -1,4 +1,6 @@
 // The standing instructions that a manager leaves behind, and which of them is used.
+part instruction_rules
+
 import json { Json }
 import ./inning { Bases, Slot }
 import ./players { Fatigue, Hand, Number, batter_count }
@@ -72,6 +74,9 @@ fn Conditions.fit_player(self, number: Number, fatigue: Fatigue) -> Bool {
 
 // Returns the move that this asks for, legal or not, or none if it doesn't apply.
 fn Instruction.move_for(self, side: Side, situation: Situation) -> Move? {
+  claim (result is not none) == applies(self, side, situation)
+  claim if result is some(move) { asks_for(self, side, situation, move) }
+
   if not @when.fit_game(situation) { return none }
   if @action is :replace_pitcher {
     applies = not situation.is_batting and @when.fit_player(side.on_mound, side.pitcher().fatigue)
@@ -88,16 +93,10 @@ fn Instruction.move_for(self, side: Side, situation: Situation) -> Move? {
 pub data Choice { position: Int, move: Move }
 
 pub fn choose(instructions: [Instruction], side: Side, situation: Situation) -> Choice? {
-  // The one that's used applies and is legal.
+  claim is_first_usable(instructions, side, situation, result?.position)
   claim if result is some(choice) {
-    0 <= choice.position < instructions.size
-      and instructions[choice.position].move_for(side, situation) == choice.move
+    asks_for(instructions[choice.position], side, situation, choice.move)
       and side.is_legal(choice.move)
-  }
-
-  // No earlier one does, and if none is used, no instruction does.
-  claim every position in 0..(result?.position else instructions.size) {
-    if instructions[position].move_for(side, situation) is some(move) { not side.is_legal(move) }
   }
 
   for position, instruction in instructions {

@@ -58,6 +58,10 @@ pub fn Roster.name_of(self, number: Number) -> Str {
   if number <= batter_count { @batter(number).name } else { @pitcher(number).name }
 }
 
+pub spec fn Roster.fatigue_of(self, number: Number) -> Int {
+  if number <= 13 { @batters[number - 1].fatigue } else { @pitchers[number - 14].fatigue }
+}
+
 // Tires a batter by one trip to the plate.
 pub fn Batter.tire(edit self) {
   claim @fatigue > old @fatigue or @fatigue == exhausted
