@@ -25,6 +25,8 @@ fn Dugout.new(club: Club, entrant: Entrant) -> Dugout {
 }
 
 pub fn play(edit rng: Rng, visitors: Entrant, hosts: Entrant) -> Played {
+  claim never uses play_batter except [play_turn]
+  claim never uses Side.substitute except [play_turn]
   claim every half in result.book.halves { is_accounted_for(half) }
 
   var away = Dugout(:away, visitors), home = Dugout(:home, hosts)
@@ -66,14 +68,10 @@ fn play_half(edit rng: Rng, inning: Int, edit batting: Dugout, edit fielding: Du
   while not half.is_over() and not has_won(inning, batting, fielding) {
     invariant half.batted.size == events.count(event => event is :play(_))
 
-    // The fielding team moves first, so a pinch hitter can answer a new pitcher.
-    in_field = situation(inning, half, fielding, batting, is_batting: false)
-    if fielding.follow_instructions(in_field) is some(made) { events.push(:substitution(made)) }
-
-    at_bat = situation(inning, half, batting, fielding, is_batting: true)
-    if batting.follow_instructions(at_bat) is some(made) { events.push(:substitution(made)) }
-
-    events.push(:play(play_batter(edit rng, edit half, edit batting, edit fielding)))
+    turn = play_turn(edit rng, inning, edit half, edit batting, edit fielding)
+    if turn.in_field is some(made) { events.push(:substitution(made)) }
+    if turn.at_bat is some(made) { events.push(:substitution(made)) }
+    events.push(:play(turn.play))
   }
 
   Half {
@@ -85,6 +83,81 @@ fn play_half(edit rng: Rng, inning: Int, edit batting: Dugout, edit fielding: Du
     left_on_base: half.bases.runners().size,
     events,
   }
+}
+
+// What each team's instructions did before a batter came up, and then what the batter did.
+type Turn { in_field: Substitution?, at_bat: Substitution?, play: Play }
+
+// The fielding team moves first, so a pinch hitter can answer a new pitcher.
+fn play_turn(
+  edit rng: Rng,
+  inning: Int,
+  edit half: HalfInning,
+  edit batting: Dugout,
+  edit fielding: Dugout,
+) -> Turn {
+  proved require not half.is_over()
+
+  // Each team uses its first instruction that applies and is legal, as the game stands.
+  claim every now: Situation {
+    if is_seen_by(now, inning, old half, old fielding, old batting)
+        and not now.is_batting
+        and now.facing == (old batting).side.batter().hand {
+      is_due(result.in_field, old fielding, now, fielding.side)
+    }
+  }
+
+  claim every now: Situation {
+    if is_seen_by(now, inning, old half, old batting, old fielding)
+        and now.is_batting
+        and now.facing == fielding.side.pitcher().hand {
+      is_due(result.at_bat, old batting, now, batting.side)
+    }
+  }
+
+  // Then whoever is due up bats, and the pitcher has faced a batter.
+  claim result.play.batter == batting.side.order[old batting.side.due_up]
+  claim batting.side.due_up == (old batting.side.due_up + 1) % 9
+  claim result.play.pitcher == fielding.side.on_mound and fielding.side.has_pitched
+
+  in_field =
+    fielding.follow_instructions(situation(inning, half, fielding, batting, is_batting: false))
+  at_bat = batting.follow_instructions(situation(inning, half, batting, fielding, is_batting: true))
+  Turn { in_field, at_bat, play: play_batter(edit rng, edit half, edit batting, edit fielding) }
+}
+
+spec fn is_seen_by(
+  now: Situation,
+  inning: Int,
+  half: HalfInning,
+  own: Dugout,
+  other: Dugout,
+) -> Bool {
+  now.inning == inning
+    and now.outs == half.out.size
+    and now.bases == half.bases
+    and now.lead == own.runs - other.runs
+}
+
+// Whether `made` is what the dugout's instructions call for, and is the only change of players.
+spec fn is_due(made: Substitution?, dugout: Dugout, now: Situation, after: Side) -> Bool {
+  Dugout { club, side, instructions: standing, .. } = dugout
+  match made {
+    none => instructions.is_first_usable(standing, side, now, none)
+      and after.order == side.order
+      and after.on_mound == side.on_mound
+    some(change) => instructions.is_first_usable(standing, side, now, change.instruction - 1)
+      and change.club == club
+      and change.action == standing[change.instruction - 1].action
+      and change.entering == standing[change.instruction - 1].bring_in
+      and change.leaving == instructions.leaving_by(standing[change.instruction - 1], side, now)
+      and after.on_mound == successor(side.on_mound, change)
+      and every slot in 0..9 { after.order[slot] == successor(side.order[slot], change) }
+  }
+}
+
+spec fn successor(number: Int, made: Substitution) -> Int {
+  if number == made.leaving { made.entering } else { number }
 }
 
 fn situation(

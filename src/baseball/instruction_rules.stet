@@ -49,7 +49,7 @@ spec fn applies(instruction: Instruction, side: Side, now: Situation) -> Bool {
 }
 
 // Whether the move puts the instruction's player in the place that it means.
-pub spec fn asks_for(instruction: Instruction, side: Side, now: Situation, move: Move) -> Bool {
+spec fn asks_for(instruction: Instruction, side: Side, now: Situation, move: Move) -> Bool {
   match move {
     :new_pitcher(number) =>
       number == instruction.bring_in and instruction.action is :replace_pitcher
@@ -58,6 +58,15 @@ pub spec fn asks_for(instruction: Instruction, side: Side, now: Situation, move:
       :pinch_hit => slot == side.due_up
       :pinch_run => leading_runner(instruction.when, side, now.bases) == slot
     }
+  }
+}
+
+// The player whom an instruction that applies takes out of the game.
+pub spec fn leaving_by(instruction: Instruction, side: Side, now: Situation) -> Number? {
+  match instruction.action {
+    :replace_pitcher => side.on_mound
+    :pinch_hit => side.order[side.due_up]
+    :pinch_run => side.order[try leading_runner(instruction.when, side, now.bases)]
   }
 }
 

@@ -38,6 +38,9 @@ pub type Side {
   }
 
 pub fn Side.new(roster: Roster, order: BattingOrder, starter: PitcherNumber) -> Side {
+  claim result.order == order and result.on_mound == starter and result.roster == roster
+  claim result.replaced.is_empty() and result.due_up == 0 and not result.has_pitched
+
   Side { roster, order, on_mound: starter }
 }
 
@@ -64,7 +67,7 @@ pub fn Side.substitute(edit self, move: Move) -> Number {
   proved require @is_legal(move)
   claim @replaced == old @replaced + [result]
   claim match move {
-    :new_pitcher(number) => @on_mound == number and result == old @on_mound
+    :new_pitcher(number) => @on_mound == number and result == old @on_mound and not @has_pitched
     :new_batter(slot, number) => @order[slot] == number and result == (old @order)[slot]
   }
 
