@@ -1,11 +1,15 @@
 // Plays a whole game, one batter at a time.
+part game_proofs
+
 import random { Rng }
 import ./duel
 import ./inning { HalfInning }
 import ./instructions { Instruction, Situation }
 import ./plan { Plan }
-import ./players { Roster }
-import ./scorebook { Club, Event, Half, Play, Runners, Scorebook, Starters, Substitution }
+import ./players { Number, Roster }
+import ./scorebook {
+  Club, Event, Half, Play, Runners, Scorebook, Starters, Substitution, events_of,
+}
 import ./side { Side }
 
 const regulation_innings = 9
@@ -16,35 +20,44 @@ pub data Entrant { roster: Roster, plan: Plan }
 // The rosters are as tired as the game left them.
 pub data Played { book: Scorebook, away: Roster, home: Roster }
 
-type Dugout { club: Club, side: Side, instructions: List<Instruction>, runs: Int = 0 }
+type Dugout {
+  club: Club,
+  starters: Starters,
+  side: Side,
+  instructions: List<Instruction>,
+  runs: Int = 0,
+}
 
 fn Dugout.new(club: Club, entrant: Entrant) -> Dugout {
   Plan { lineup, instructions: standing } = entrant.plan
   side = Side(entrant.roster, lineup.batting_order, lineup.starter(entrant.roster))
-  Dugout { club, side, instructions: standing }
+  starters = Starters { batting_order: side.order, pitcher: side.on_mound }
+  Dugout { club, starters, side, instructions: standing }
 }
 
 pub fn play(edit rng: Rng, visitors: Entrant, hosts: Entrant) -> Played {
   claim never uses play_batter except [play_turn]
   claim never uses Side.substitute except [play_turn]
   claim every half in result.book.halves { is_accounted_for(half) }
+  claim scorebook.names_active_players(result.book.halves, :away, result.book.away_starters)
+  claim scorebook.names_active_players(result.book.halves, :home, result.book.home_starters)
 
   var away = Dugout(:away, visitors), home = Dugout(:home, hosts)
-  away_starters = Starters { batting_order: away.side.order, pitcher: away.side.on_mound }
-  home_starters = Starters { batting_order: home.side.order, pitcher: home.side.on_mound }
-
   var halves = List<Half>(), inning = 1
   while inning <= regulation_innings or away.runs == home.runs {
-    halves.push(play_half(edit rng, inning, edit away, edit home))
+    invariant away.club is :away and home.club is :home
+    invariant away.is_recorded_in(halves) and home.is_recorded_in(halves)
+
+    halves.push(play_half(edit rng, inning, edit away, edit home, proof_only(events_of(halves))))
     if not has_won(inning, home, away) {
-      halves.push(play_half(edit rng, inning, edit home, edit away))
+      halves.push(play_half(edit rng, inning, edit home, edit away, proof_only(events_of(halves))))
     }
 
     inning += 1
   }
 
   Played {
-    book: Scorebook { away_starters, home_starters, halves },
+    book: Scorebook { away_starters: away.starters, home_starters: home.starters, halves },
     away: away.side.roster,
     home: home.side.roster,
   }
@@ -59,7 +72,19 @@ spec fn is_accounted_for(half: Half) -> Bool {
   half.batters == half.outs + half.runs + half.left_on_base and half.outs <= 3
 }
 
-fn play_half(edit rng: Rng, inning: Int, edit batting: Dugout, edit fielding: Dugout) -> Half {
+fn play_half(
+  edit rng: Rng,
+  inning: Int,
+  edit batting: Dugout,
+  edit fielding: Dugout,
+  earlier: ProofOnly<List<Event>>,
+) -> Half {
+  proved require batting.club != fielding.club
+    and batting.matches(earlier)
+    and fielding.matches(earlier)
+  claim batting.is_after(old batting, result.events, batting.club, earlier)
+  claim fielding.is_after(old fielding, result.events, batting.club, earlier)
+  claim result.batting == batting.club
   claim is_accounted_for(result)
   claim result.batters == result.events.count(event => event is :play(_))
   claim result.outs == 3 or (inning >= 9 and batting.club is :home and batting.runs > fielding.runs)
@@ -67,11 +92,18 @@ fn play_half(edit rng: Rng, inning: Int, edit batting: Dugout, edit fielding: Du
   var half = HalfInning(), events = List<Event>()
   while not half.is_over() and not has_won(inning, batting, fielding) {
     invariant half.batted.size == events.count(event => event is :play(_))
+    invariant batting.is_after(old batting, events, batting.club, earlier)
+    invariant fielding.is_after(old fielding, events, batting.club, earlier)
 
+    spec (batters, fielders) = (batting, fielding)
     turn = play_turn(edit rng, inning, edit half, edit batting, edit fielding)
+    proof one_more_turn(batters, batting, events, turn, batting.club, earlier)
+    proof one_more_turn(fielders, fielding, events, turn, batting.club, earlier)
+    spec expected = events + turn.events()
     if turn.in_field is some(made) { events.push(:substitution(made)) }
     if turn.at_bat is some(made) { events.push(:substitution(made)) }
     events.push(:play(turn.play))
+    prove events == expected
   }
 
   Half {
@@ -96,7 +128,7 @@ fn play_turn(
   edit batting: Dugout,
   edit fielding: Dugout,
 ) -> Turn {
-  proved require not half.is_over()
+  proved require not half.is_over() and batting.club != fielding.club
 
   // Each team uses its first instruction that applies and is legal, as the game stands.
   claim every now: Situation {
@@ -114,6 +146,9 @@ fn play_turn(
       is_due(result.at_bat, old batting, now, batting.side)
     }
   }
+
+  claim batting.is_turn_after(old batting, result, batting.club)
+  claim fielding.is_turn_after(old fielding, result, batting.club)
 
   // Then whoever is due up bats, and the pitcher has faced a batter.
   claim result.play.batter == batting.side.order[old batting.side.due_up]

@@ -1,4 +1,6 @@
 // The record of a game, from which its score, its account and the players' totals all come.
+part scorebook_rules
+
 import json { Json }
 import ./inning { Outcome }
 import ./instructions { Action }

@@ -51,7 +51,7 @@ pub fn Side.batter_in(self, slot: Slot) -> read Batter { @roster.batter(@order[s
 pub fn Side.pitcher(self) -> read Pitcher { @roster.pitcher(@on_mound) }
 
 // Whether this player is in the game, or has been.
-fn Side.has_appeared(self, number: Number) -> Bool {
+pub fn Side.has_appeared(self, number: Number) -> Bool {
   @on_mound == number or @order.any(batter => batter == number) or @replaced.has(number)
 }
 
