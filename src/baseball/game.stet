@@ -3,10 +3,10 @@ part game_proofs
 
 import random { Rng }
 import ./duel
-import ./inning { HalfInning }
+import ./inning { Bases, HalfInning }
 import ./instructions { Instruction, Situation }
 import ./plan { Plan }
-import ./players { Number, Roster }
+import ./players { BatterNumber, Number, Roster }
 import ./scorebook {
   Club, Event, Half, Play, Runners, Scorebook, Starters, Substitution, events_of,
 }
@@ -38,7 +38,7 @@ fn Dugout.new(club: Club, entrant: Entrant) -> Dugout {
 pub fn play(edit rng: Rng, visitors: Entrant, hosts: Entrant) -> Played {
   claim never uses play_batter except [play_turn]
   claim never uses Side.substitute except [play_turn]
-  claim every half in result.book.halves { is_accounted_for(half) }
+  claim every half in result.book.halves { is_accounted_for(half) and half.accounts_for_everyone() }
   claim scorebook.names_active_players(result.book.halves, :away, result.book.away_starters)
   claim scorebook.names_active_players(result.book.halves, :home, result.book.home_starters)
 
@@ -85,20 +85,25 @@ fn play_half(
   claim batting.is_after(old batting, result.events, batting.club, earlier)
   claim fielding.is_after(old fielding, result.events, batting.club, earlier)
   claim result.batting == batting.club
-  claim is_accounted_for(result)
+  claim is_accounted_for(result) and result.accounts_for_everyone()
+  claim batting.runs == old batting.runs + result.runs and fielding.runs == old fielding.runs
   claim result.batters == result.events.count(event => event is :play(_))
   claim result.outs == 3 or (inning >= 9 and batting.club is :home and batting.runs > fielding.runs)
 
   var half = HalfInning(), events = List<Event>()
   while not half.is_over() and not has_won(inning, batting, fielding) {
-    invariant half.batted.size == events.count(event => event is :play(_))
+    invariant is_scored_in(events, half, batting.side)
+    invariant half.bases.came_before(batting.side.due_up, half.out.size)
+    invariant batting.runs == old batting.runs + half.scored.size
+      and fielding.runs == old fielding.runs
     invariant batting.is_after(old batting, events, batting.club, earlier)
     invariant fielding.is_after(old fielding, events, batting.club, earlier)
 
-    spec (batters, fielders) = (batting, fielding)
+    spec (batters, fielders, was) = (batting, fielding, half)
     turn = play_turn(edit rng, inning, edit half, edit batting, edit fielding)
     proof one_more_turn(batters, batting, events, turn, batting.club, earlier)
     proof one_more_turn(fielders, fielding, events, turn, batting.club, earlier)
+    proof one_more_play(events, turn, was, half, batters.side, batting.side)
     spec expected = events + turn.events()
     if turn.in_field is some(made) { events.push(:substitution(made)) }
     if turn.at_bat is some(made) { events.push(:substitution(made)) }
@@ -129,13 +134,18 @@ fn play_turn(
   edit fielding: Dugout,
 ) -> Turn {
   proved require not half.is_over() and batting.club != fielding.club
+  proved require half.bases.came_before(batting.side.due_up, half.out.size)
+  claim half.bases.came_before(batting.side.due_up, half.out.size)
+  claim result.explains(old half, half, old batting.side, batting.side)
+  claim batting.runs == old batting.runs + result.play.scored.size
+    and fielding.runs == old fielding.runs
 
   // Each team uses its first instruction that applies and is legal, as the game stands.
   claim every now: Situation {
     if is_seen_by(now, inning, old half, old fielding, old batting)
         and not now.is_batting
         and now.facing == (old batting).side.batter().hand {
-      is_due(result.in_field, old fielding, now, fielding.side)
+      is_due(result.in_field, old fielding, now, fielding.side.order, fielding.side.on_mound)
     }
   }
 
@@ -143,7 +153,7 @@ fn play_turn(
     if is_seen_by(now, inning, old half, old batting, old fielding)
         and now.is_batting
         and now.facing == fielding.side.pitcher().hand {
-      is_due(result.at_bat, old batting, now, batting.side)
+      is_due(result.at_bat, old batting, now, batting.side.order, batting.side.on_mound)
     }
   }
 
@@ -175,19 +185,27 @@ spec fn is_seen_by(
 }
 
 // Whether `made` is what the dugout's instructions call for, and is the only change of players.
-spec fn is_due(made: Substitution?, dugout: Dugout, now: Situation, after: Side) -> Bool {
+spec fn is_due(
+  made: Substitution?,
+  dugout: Dugout,
+  now: Situation,
+  order: [BatterNumber],
+  on_mound: Int,
+) -> Bool {
+  opaque
   Dugout { club, side, instructions: standing, .. } = dugout
   match made {
     none => instructions.is_first_usable(standing, side, now, none)
-      and after.order == side.order
-      and after.on_mound == side.on_mound
+      and order == side.order
+      and on_mound == side.on_mound
     some(change) => instructions.is_first_usable(standing, side, now, change.instruction - 1)
       and change.club == club
       and change.action == standing[change.instruction - 1].action
       and change.entering == standing[change.instruction - 1].bring_in
       and change.leaving == instructions.leaving_by(standing[change.instruction - 1], side, now)
-      and after.on_mound == successor(side.on_mound, change)
-      and every slot in 0..9 { after.order[slot] == successor(side.order[slot], change) }
+      and on_mound == successor(side.on_mound, change)
+      and order.size == 9
+      and every slot in 0..9 { order[slot] == successor(side.order[slot], change) }
   }
 }
 
@@ -213,6 +231,25 @@ fn situation(
 }
 
 fn Dugout.follow_instructions(edit self, now: Situation) -> Substitution? {
+  claim is_due(result, old self, now, @side.order, @side.on_mound)
+  claim @is_same_team(old self) and @runs == old @runs and @side.due_up == old @side.due_up
+  claim @side.roster == old @side.roster
+  claim if result is none { identical(self, old self) }
+  claim if result is some(made) {
+    made.club == @club and now.is_batting == (made.action is not :replace_pitcher)
+  }
+
+  claim if result is some(made) {
+    every batting: Club { @is_line_after(old self, :substitution(made), batting) }
+  }
+
+  claim if result is some(made)
+      and now.is_batting
+      and 0 <= now.outs < 3
+      and now.bases.came_before(@side.due_up, now.outs) {
+    hands_over_trip(made, now.bases, old @side.order, @side.order)
+  }
+
   choice = try instructions.choose(@instructions, @side, now)
   Instruction { action, bring_in, .. } = @instructions[choice.position]
   leaving = @side.substitute(choice.move)
@@ -232,7 +269,18 @@ fn play_batter(
   edit fielding: Dugout,
 ) -> Play {
   proved require not half.is_over()
-  claim half.batted.size == old half.batted.size + 1
+  proved require batting.club != fielding.club
+    and half.bases.came_before(batting.side.due_up, half.out.size)
+  claim half.bases.came_before(batting.side.due_up, half.out.size)
+  claim batting.has_same_players(old batting) and fielding.has_same_players(old fielding)
+  claim batting.is_line_after(old batting, :play(result), batting.club)
+  claim fielding.is_line_after(old fielding, :play(result), batting.club)
+  claim explains(result, old half, half, batting.side.order)
+  claim result.batter == batting.side.order[old batting.side.due_up]
+  claim batting.side.due_up == (old batting.side.due_up + 1) % 9
+  claim result.pitcher == fielding.side.on_mound and fielding.side.has_pitched
+  claim batting.runs == old batting.runs + result.scored.size and fielding.runs == old fielding.runs
+  claim fielding.side.pitcher().hand == (old fielding).side.pitcher().hand
 
   lead_runner = half.bases.runners().first().map(slot => copy batting.side.batter_in(slot))
   duel.Duel { swing, pitches } =

@@ -17,6 +17,13 @@ spec fn Dugout.is_same_team(self, before: Dugout) -> Bool {
   @club == before.club and @starters == before.starters and @instructions == before.instructions
 }
 
+spec fn Dugout.has_same_players(self, before: Dugout) -> Bool {
+  @is_same_team(before)
+    and @side.order == before.side.order
+    and @side.on_mound == before.side.on_mound
+    and @side.replaced == before.side.replaced
+}
+
 spec fn Dugout.is_after(
   self,
   before: Dugout,
@@ -102,4 +109,92 @@ proof fn one_more_turn(
   }
 
   one_more_line(third, after, with_batters, :play(turn.play), batting, earlier)
+}
+
+// The runners by their numbers.
+spec fn named(bases: Bases, order: [BatterNumber]) -> Runners {
+  require order.size == 9
+
+  Runners {
+    first: if bases.first is some(slot) { order[slot] } else { none },
+    second: if bases.second is some(slot) { order[slot] } else { none },
+    third: if bases.third is some(slot) { order[slot] } else { none },
+  }
+}
+
+spec fn is_scored_in(events: [Event], half: HalfInning, side: Side) -> Bool {
+  scorebook.plays_add_up(events)
+    and half.batted.size == events.count(event => event is :play(_))
+    and half.out.size == scorebook.outs_in(events)
+    and half.scored.size == scorebook.runs_in(events)
+    and scorebook.left_by(events) == named(half.bases, side.order)
+    and every number: Number {
+      scorebook.open_trips(events, number) == named(half.bases, side.order).times(number)
+    }
+}
+
+// Whether the play tells what became of the half inning.
+spec fn explains(play: Play, before: HalfInning, after: HalfInning, order: [BatterNumber]) -> Bool {
+  require order.size == 9
+
+  after.batted.size == before.batted.size + 1
+    and after.out.size == before.out.size + play.put_out.size
+    and after.scored.size == before.scored.size + play.scored.size
+    and play.outs == after.out.size
+    and named(before.bases, order).times(play.batter) == 0
+    and (play.outs < 3 or play.scored.is_empty())
+    and play.on_base == named(after.bases, order)
+    and every number: Number {
+      named(before.bases, order).times(number) + scorebook.trips_opened(:play(play), number)
+        == play.on_base.times(number)
+    }
+}
+
+// Whether the substitution tells what became of the runners' names.
+spec fn hands_over_trip(
+  made: Substitution,
+  bases: Bases,
+  before: [BatterNumber],
+  after: [BatterNumber],
+) -> Bool {
+  opaque
+
+  require before.size == 9 and after.size == 9
+
+  every number: Number {
+    named(bases, before).times(number) + scorebook.trips_opened(:substitution(made), number)
+      == named(bases, after).times(number)
+  }
+}
+
+spec fn Turn.explains(self, before: HalfInning, after: HalfInning, was: Side, now: Side) -> Bool {
+  before.out.size < 3
+    and explains(@play, before, after, now.order)
+    and (if @in_field is some(made) { made.action is :replace_pitcher })
+    and if @at_bat is some(made) {
+      hands_over_trip(made, before.bases, was.order, now.order)
+    } else {
+      was.order == now.order
+    }
+}
+
+proof fn one_more_play(
+  events: [Event],
+  turn: Turn,
+  before: HalfInning,
+  after: HalfInning,
+  was: Side,
+  now: Side,
+) {
+  require is_scored_in(events, before, was), turn.explains(before, after, was, now)
+  claim is_scored_in(events + turn.events(), after, now)
+
+  moved = events + line_for(turn.in_field) + line_for(turn.at_bat)
+  prove events + turn.events() == moved + [Event.play(turn.play)]
+  prove scorebook.plays_add_up(moved)
+  prove every number: Number {
+    scorebook.open_trips(moved, number) == named(before.bases, now.order).times(number)
+  }
+
+  prove scorebook.adds_up(turn.play, moved)
 }

@@ -61,6 +61,23 @@ spec fn Bases.times(self, slot: Int) -> Int {
   times_on(@first, slot) + times_on(@second, slot) + times_on(@third, slot)
 }
 
+// Whether these runners could be on base when `next` is due up. They batted in the order that they
+// stand in, and whoever has batted since is out or on base behind them. So nobody is on two bases,
+// or is still on one when their turn comes around again.
+pub spec fn Bases.came_before(self, next: Slot, outs: Int) -> Bool {
+  (first, second, third) =
+    (turns_ago(@first, next), turns_ago(@second, next), turns_ago(@third, next))
+  (@first is none or 0 < first <= outs + 1)
+    and (@second is none or first < second <= outs + 1 + runner(@first).size)
+    and (@third is none
+      or max(first, second) < third <= outs + 1 + runner(@first).size + runner(@second).size)
+}
+
+spec fn turns_ago(base: Slot?, next: Slot) -> Int {
+  slot = base else return 0
+  if slot <= next { next - slot } else { next + lineup_size - slot }
+}
+
 pub type HalfInning {
   pub readonly batted: List<Slot> = [],
   pub readonly out: List<Slot> = [],
@@ -81,6 +98,9 @@ pub fn HalfInning.is_over(self) -> Bool { @out.size == 3 }
 pub fn HalfInning.play(edit self, batter: Slot, swing: Swing) -> Movement {
   proved require @out.size < 3
   claim @batted == old @batted + [batter]
+  claim if (old @bases).came_before(batter, old @out.size) {
+    @bases.came_before((batter + 1) % lineup_size, @out.size)
+  }
 
   // No run scores on the play that makes the third out.
   claim if @out.size == 3 { @scored == old @scored }
@@ -102,6 +122,10 @@ fn advance(bases: Bases, outs: Int, batter: Slot, swing: Swing) -> Movement {
 
   claim 1 + bases.runners().size
     == result.out.size + result.scored.size + result.bases.runners().size
+  claim if bases.came_before(batter, outs) {
+    result.bases.came_before((batter + 1) % lineup_size, outs + result.out.size)
+  }
+
   claim outs + result.out.size <= 3
   claim if outs + result.out.size == 3 { result.scored.is_empty() }
 

@@ -72,3 +72,71 @@ pub spec fn takes_part(event: Event, batting: Club, club: Club, number: Int) -> 
 pub spec fn Runners.times(self, number: Int) -> Int {
   [@first, @second, @third].count(base => base is some(runner) and runner == number)
 }
+
+// Each batter who's named is out, has scored or is left on base, and the half's counts are those of
+// its plays.
+pub spec fn Half.accounts_for_everyone(self) -> Bool {
+  plays_add_up(@events)
+    and @batters == @events.count(event => event is :play(_))
+    and @outs == outs_in(@events)
+    and @runs == runs_in(@events)
+    and @left_on_base == left_by(@events).count()
+    and @batters == @outs + @runs + @left_on_base
+    and every number: Number {
+      open_trips(@events, number) == left_by(@events).times(number)
+    }
+}
+
+// Nobody bats after three outs, or while they're on base. After each play, the bases hold just the
+// players whose trips are still open.
+pub spec fn plays_add_up(events: [Event]) -> Bool {
+  every index, event in events {
+    if event is :play(play) { adds_up(play, events[..index]) }
+  }
+}
+
+pub spec fn adds_up(play: Play, earlier: [Event]) -> Bool {
+  outs_in(earlier) < 3
+    and play.outs == outs_in(earlier) + play.put_out.size
+    and play.outs <= 3
+    and (play.outs < 3 or play.scored.is_empty())
+    and open_trips(earlier, play.batter) == 0
+    and every number: Number {
+      open_trips(earlier, number) + trips_opened(:play(play), number) == play.on_base.times(number)
+    }
+}
+
+// A trip opens when a player bats, and closes when they score or are put out.
+pub spec fn open_trips(events: [Event], number: Int) -> Int {
+  events.sum(event => trips_opened(event, number))
+}
+
+pub spec fn trips_opened(event: Event, number: Int) -> Int {
+  match event {
+    :play(play) => one_if(play.batter == number)
+      - play.scored.count(runner => runner == number)
+      - play.put_out.count(runner => runner == number)
+    :substitution(made) if made.action is :pinch_run =>
+      one_if(made.entering == number) - one_if(made.leaving == number)
+    :substitution(_) => 0
+  }
+}
+
+spec fn one_if(condition: Bool) -> Int {
+  if condition { 1 } else { 0 }
+}
+
+pub spec fn outs_in(events: [Event]) -> Int {
+  events.sum(event => if event is :play(play) { play.put_out.size } else { 0 })
+}
+
+pub spec fn runs_in(events: [Event]) -> Int {
+  events.sum(event => if event is :play(play) { play.scored.size } else { 0 })
+}
+
+// The runners whom the last play left on base.
+pub spec fn left_by(events: [Event]) -> Runners {
+  if events.last() is some(:play(play)) { play.on_base } else { Runners {} }
+}
+
+pub spec fn Runners.count(self) -> Int { [@first, @second, @third].count(base => base is not none) }
