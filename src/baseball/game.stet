@@ -41,12 +41,19 @@ pub fn play(edit rng: Rng, visitors: Entrant, hosts: Entrant) -> Played {
   claim every half in result.book.halves { is_accounted_for(half) and half.accounts_for_everyone() }
   claim scorebook.names_active_players(result.book.halves, :away, result.book.away_starters)
   claim scorebook.names_active_players(result.book.halves, :home, result.book.home_starters)
+  claim scorebook.is_tired_by(result.book.halves, :away, visitors.roster, result.away)
+  claim scorebook.is_tired_by(result.book.halves, :home, hosts.roster, result.home)
+  claim scorebook.runs_by(result.book.halves, :away) != scorebook.runs_by(result.book.halves, :home)
 
   var away = Dugout(:away, visitors), home = Dugout(:home, hosts)
   var halves = List<Half>(), inning = 1
   while inning <= regulation_innings or away.runs == home.runs {
     invariant away.club is :away and home.club is :home
     invariant away.is_recorded_in(halves) and home.is_recorded_in(halves)
+    invariant scorebook.is_tired_by(halves, :away, visitors.roster, away.side.roster)
+    invariant scorebook.is_tired_by(halves, :home, hosts.roster, home.side.roster)
+    invariant away.runs == scorebook.runs_by(halves, :away)
+      and home.runs == scorebook.runs_by(halves, :home)
 
     halves.push(play_half(edit rng, inning, edit away, edit home, proof_only(events_of(halves))))
     if not has_won(inning, home, away) {
@@ -84,6 +91,8 @@ fn play_half(
     and fielding.matches(earlier)
   claim batting.is_after(old batting, result.events, batting.club, earlier)
   claim fielding.is_after(old fielding, result.events, batting.club, earlier)
+  claim batting.is_tired_by(old batting, result.events, true)
+  claim fielding.is_tired_by(old fielding, result.events, false)
   claim result.batting == batting.club
   claim is_accounted_for(result) and result.accounts_for_everyone()
   claim batting.runs == old batting.runs + result.runs and fielding.runs == old fielding.runs
@@ -98,12 +107,16 @@ fn play_half(
       and fielding.runs == old fielding.runs
     invariant batting.is_after(old batting, events, batting.club, earlier)
     invariant fielding.is_after(old fielding, events, batting.club, earlier)
+    invariant batting.is_tired_by(old batting, events, true)
+    invariant fielding.is_tired_by(old fielding, events, false)
 
     spec (batters, fielders, was) = (batting, fielding, half)
     turn = play_turn(edit rng, inning, edit half, edit batting, edit fielding)
     proof one_more_turn(batters, batting, events, turn, batting.club, earlier)
     proof one_more_turn(fielders, fielding, events, turn, batting.club, earlier)
     proof one_more_play(events, turn, was, half, batters.side, batting.side)
+    proof more_work(old batting, batters, batting, events, turn, true)
+    proof more_work(old fielding, fielders, fielding, events, turn, false)
     spec expected = events + turn.events()
     if turn.in_field is some(made) { events.push(:substitution(made)) }
     if turn.at_bat is some(made) { events.push(:substitution(made)) }
@@ -159,6 +172,9 @@ fn play_turn(
 
   claim batting.is_turn_after(old batting, result, batting.club)
   claim fielding.is_turn_after(old fielding, result, batting.club)
+
+  claim batting.is_tired_by_play(old batting, result.play, true)
+  claim fielding.is_tired_by_play(old fielding, result.play, false)
 
   // Then whoever is due up bats, and the pitcher has faced a batter.
   claim result.play.batter == batting.side.order[old batting.side.due_up]
@@ -275,6 +291,8 @@ fn play_batter(
   claim batting.has_same_players(old batting) and fielding.has_same_players(old fielding)
   claim batting.is_line_after(old batting, :play(result), batting.club)
   claim fielding.is_line_after(old fielding, :play(result), batting.club)
+  claim batting.is_tired_by_play(old batting, result, true)
+  claim fielding.is_tired_by_play(old fielding, result, false)
   claim explains(result, old half, half, batting.side.order)
   claim result.batter == batting.side.order[old batting.side.due_up]
   claim batting.side.due_up == (old batting.side.due_up + 1) % 9

@@ -198,3 +198,32 @@ proof fn one_more_play(
 
   prove scorebook.adds_up(turn.play, moved)
 }
+
+spec fn Dugout.is_tired_by_play(self, before: Dugout, play: Play, is_batting: Bool) -> Bool {
+  (was, now) = (before.side.roster, @side.roster)
+  now.has_same_players(was) and every number: Number {
+    work = scorebook.work_of(play, is_batting, number, was.stamina_of(number))
+    now.fatigue_of(number) == min(was.fatigue_of(number) + work, 100)
+  }
+}
+
+spec fn Dugout.is_tired_by(self, before: Dugout, events: [Event], is_batting: Bool) -> Bool {
+  (was, now) = (before.side.roster, @side.roster)
+  now.has_same_players(was) and every number: Number {
+    work = scorebook.work_in(events, is_batting, number, was.stamina_of(number))
+    now.fatigue_of(number) == min(was.fatigue_of(number) + work, 100)
+  }
+}
+
+proof fn more_work(
+  start: Dugout,
+  before: Dugout,
+  after: Dugout,
+  events: [Event],
+  turn: Turn,
+  is_batting: Bool,
+) {
+  require before.is_tired_by(start, events, is_batting),
+    after.is_tired_by_play(before, turn.play, is_batting)
+  claim after.is_tired_by(start, events + turn.events(), is_batting)
+}

@@ -62,6 +62,26 @@ pub spec fn Roster.fatigue_of(self, number: Number) -> Int {
   if number <= 13 { @batters[number - 1].fatigue } else { @pitchers[number - 14].fatigue }
 }
 
+// A batter has none, so this is 1 for them.
+pub spec fn Roster.stamina_of(self, number: Number) -> Rating {
+  if number <= 13 { 1 } else { @pitchers[number - 14].stamina }
+}
+
+// Whether nothing but their fatigue differs.
+pub spec fn Roster.has_same_players(self, before: Roster) -> Bool {
+  (every i, batter in @batters {
+    batter == Batter { ..before.batters[i], fatigue: batter.fatigue }
+  })
+    and every i, pitcher in @pitchers {
+      pitcher == Pitcher { ..before.pitchers[i], fatigue: pitcher.fatigue }
+    }
+}
+
+// What's left of a player's fatigue after one night's rest.
+pub spec fn after_rest(number: Number, fatigue: Int) -> Int {
+  if number <= 13 { fatigue * 3 / 4 } else { max(fatigue - 20, 0) }
+}
+
 // Tires a batter by one trip to the plate.
 pub fn Batter.tire(edit self) {
   claim @fatigue > old @fatigue or @fatigue == exhausted
@@ -92,11 +112,19 @@ fn Pitcher.rest(edit self) {
 }
 
 pub fn Roster.rest_overnight(edit self) {
+  claim @has_same_players(old self)
+  claim every number: Number {
+    @fatigue_of(number) == after_rest(number, (old self).fatigue_of(number))
+  }
+
   for edit batter in @batters { batter.rest() }
   for edit pitcher in @pitchers { pitcher.rest() }
 }
 
 pub fn Roster.rest_fully(edit self) {
+  claim @has_same_players(old self)
+  claim every number: Number { @fatigue_of(number) == 0 }
+
   for edit batter in @batters { batter.fatigue = 0 }
   for edit pitcher in @pitchers { pitcher.fatigue = 0 }
 }

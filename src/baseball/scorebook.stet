@@ -4,7 +4,7 @@ part scorebook_rules
 import json { Json }
 import ./inning { Outcome }
 import ./instructions { Action }
-import ./players { BatterNumber, Number, PitcherNumber, Pitches }
+import ./players { BatterNumber, Number, PitcherNumber, Pitches, Rating, Roster }
 
 pub type Club = away | home
 

@@ -140,3 +140,34 @@ pub spec fn left_by(events: [Event]) -> Runners {
 }
 
 pub spec fn Runners.count(self) -> Int { [@first, @second, @third].count(base => base is not none) }
+
+// Each of the club's players is tired by just the work that these halves credit them with.
+pub spec fn is_tired_by(halves: [Half], club: Club, before: Roster, after: Roster) -> Bool {
+  after.has_same_players(before) and every number: Number {
+    stamina = before.stamina_of(number)
+    work = halves.sum(half => work_in(half.events, half.batting == club, number, stamina))
+    after.fatigue_of(number) == min(before.fatigue_of(number) + work, 100)
+  }
+}
+
+pub spec fn work_in(events: [Event], is_batting: Bool, number: Int, stamina: Rating) -> Int {
+  claim result >= 0
+
+  events.sum(event => if event is :play(play) {
+    work_of(play, is_batting, number, stamina)
+  } else {
+    0
+  })
+}
+
+// A batter gains 2 for a trip to the plate, and a pitcher 5 ÷ stamina a pitch, rounded up.
+pub spec fn work_of(play: Play, is_batting: Bool, number: Int, stamina: Rating) -> Int {
+  claim result >= 0
+
+  if is_batting { return 2 * one_if(play.batter == number) }
+  if play.pitcher == number { (5 * play.pitches + stamina - 1) / stamina } else { 0 }
+}
+
+pub spec fn runs_by(halves: [Half], club: Club) -> Int {
+  halves.sum(half => if half.batting == club { half.runs } else { 0 })
+}
