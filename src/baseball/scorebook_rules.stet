@@ -122,7 +122,7 @@ pub spec fn trips_opened(event: Event, number: Int) -> Int {
   }
 }
 
-spec fn one_if(condition: Bool) -> Int {
+pub spec fn one_if(condition: Bool) -> Int {
   if condition { 1 } else { 0 }
 }
 

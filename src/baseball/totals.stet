@@ -1,7 +1,9 @@
 // Adds up what each of a team's players has done, from the scorebooks of its games.
+part totals_rules
+
 import json { Json }
 import ./players { BatterNumber, Number, PitcherNumber, batter_count, pitcher_count }
-import ./scorebook { Club, Half, Play, Scorebook }
+import ./scorebook { Club, Event, Half, Play, Scorebook, one_if }
 
 pub data Batting is Json {
   games: Int = 0,
@@ -57,6 +59,8 @@ pub fn Totals.pitcher(self, number: PitcherNumber) -> edit Pitching {
 
 // Adds a game in which this team was `club`.
 pub fn Totals.add_game(edit self, book: Scorebook, club: Club) {
+  claim @adds_game(old self, book, club)
+
   starters = book.starters(club)
   for number in starters.batting_order { @batter(number).games += 1 }
   @pitcher(starters.pitcher).games += 1
@@ -67,21 +71,39 @@ pub fn Totals.add_game(edit self, book: Scorebook, club: Club) {
 }
 
 fn Totals.add_batting(edit self, half: Half) {
-  for event in half.events {
+  claim @adds_batting(old self, half.events, half.batting)
+
+  for index, event in half.events {
+    invariant @adds_batting(old self, half.events[..index], half.batting)
+
     match event {
       :substitution(made) => if made.club == half.batting { @batter(made.entering).games += 1 }
       :play(play) => {
         @batter(play.batter).add(play)
-        for runner in play.scored { @batter(runner).runs += 1 }
+        @credit_runs(play.scored)
       }
     }
   }
 }
 
+fn Totals.credit_runs(edit self, scored: [BatterNumber]) {
+  claim @adds_runs(old self, scored)
+
+  for index, runner in scored {
+    invariant @adds_runs(old self, scored[..index])
+
+    @batter(runner).runs += 1
+  }
+}
+
 fn Totals.add_pitching(edit self, half: Half) {
+  claim @adds_pitching(old self, half.events)
+
   // A run is charged to the pitcher who let the runner on, even if they've left since.
   var charged_to = Map<Number, PitcherNumber>()
-  for event in half.events {
+  for index, event in half.events {
+    invariant @adds_pitching(old self, half.events[..index])
+
     match event {
       :substitution(made) => match made.action {
         :replace_pitcher => @pitcher(made.entering).games += 1
@@ -92,11 +114,19 @@ fn Totals.add_pitching(edit self, half: Half) {
       :play(play) => {
         charged_to[play.batter] = play.pitcher
         @pitcher(play.pitcher).add(play)
-        for runner in play.scored {
-          @pitcher(charged_to.get(runner) else panic("a runner has batted")).runs += 1
-        }
+        @charge_runs(play.scored, charged_to)
       }
     }
+  }
+}
+
+fn Totals.charge_runs(edit self, scored: [BatterNumber], charged_to: Map<Number, PitcherNumber>) {
+  claim @adds_runs_allowed(old self, scored.size)
+
+  for index, runner in scored {
+    invariant @adds_runs_allowed(old self, index)
+
+    @pitcher(charged_to.get(runner) else panic("a runner has batted")).runs += 1
   }
 }
 
