@@ -1,4 +1,6 @@
 // Plays each night's games. A whole night is one change, so a crash can't leave it half played.
+part nights_proofs
+
 import error
 import random { Rng }
 import server/http { Request, Response, Staff }
@@ -46,11 +48,8 @@ fn play_next_night(edit state: State, edit tx: Tx, season_number: Int) {
 
   // The seed is new each night, so a manager can't try out plans against the dice in advance.
   var rng = random.new(Random.bytes(8).load_le64(0))
-  for key in state.games.all().under((season_number, night)).keys() {
-    play_game(edit state, edit rng, key)
-  }
-
-  for team in season.teams { state.edit_roster(team, roster => roster.rest_overnight()) }
+  play_games(edit state, edit rng, season_number, night)
+  rest(edit state, season.teams)
 
   season.nights[night - 1] = tx.now
   season.nights_played = night
@@ -58,7 +57,41 @@ fn play_next_night(edit state: State, edit tx: Tx, season_number: Int) {
   tx.log_after_commit("played night {night} of season {season_number}")
 }
 
+fn play_games(edit state: State, edit rng: Rng, season: Int, night: Int) {
+  claim has_same_league(old state, state)
+  claim every key: GameKey {
+    if key.0 == season and key.1 == night and (old state).games.row(key) is not none {
+      is_played(old state, state, key)
+    } else {
+      is_untouched(old state, state, key)
+    }
+  }
+
+  keys = state.games.all().under((season, night)).keys()
+  for done, key in keys {
+    invariant has_same_league(old state, state)
+    invariant every other: GameKey {
+      if keys[..done].has(other) {
+        is_played(old state, state, other)
+      } else {
+        is_untouched(old state, state, other)
+      }
+    }
+
+    play_game(edit state, edit rng, key)
+  }
+}
+
+fn rest(edit state: State, teams: [Text]) {
+  claim identical(state, State { ..old state, rosters: state.rosters })
+
+  for team in teams { state.edit_roster(team, roster => roster.rest_overnight()) }
+}
+
 fn play_game(edit state: State, edit rng: Rng, key: GameKey) {
+  claim has_same_league(old state, state) and is_played(old state, state, key)
+  claim every other: GameKey { other == key or is_untouched(old state, state, other) }
+
   Game { away, home, .. } = state.games.get(key) else panic("the game is on the schedule")
   played = game.play(edit rng, entrant(state, away), entrant(state, home))
   state.rosters.put(away, played.away)

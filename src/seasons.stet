@@ -1,4 +1,6 @@
 // The routes by which the commissioner begins and ends seasons.
+part seasons_proofs
+
 import error
 import json { Json }
 import time
@@ -8,7 +10,7 @@ import server/http { Created, Reply, Request, Response, SignedIn, Staff }
 import server/verbs { Verbs }
 import ./baseball/schedule
 import ./baseball/totals { Totals }
-import ./state { database, Game, Season, State }
+import ./state { database, Game, GameKey, Games, Night, Season, State }
 
 pub fn add_routes(edit router: http.Router<Text>) {
   router.read("GET /seasons", list)
@@ -91,20 +93,80 @@ fn game_times(local: Zone, hour: time.Hour, after: Moment, count: Int) -> List<M
 }
 
 fn add_season(edit state: State, number: Int, season: Season) {
-  teams = season.teams
-  for night in 1..=season.nights.size {
-    for index, pairing in schedule.pairings(teams.size, night) {
-      game = Game { away: teams[pairing.away], home: teams[pairing.home] }
-      state.games.insert((number, night, index + 1), game)
+  proved require season.nights_played == 0
+    and season.teams.size >= 2
+    and season.teams.all_distinct(team => team)
+  claim if (old state).is_valid() { state.is_valid() }
+  claim (old state).seasons.row(number) is none
+    and identical(state.seasons.row(number), some(season))
+  claim state.seasons.differs_only_at((old state).seasons, number)
+  claim every key: GameKey {
+    if (old state).games.row(key) is not none {
+      identical(state.games.row(key), (old state).games.row(key))
     }
   }
+
+  claim state.games.has_same_origin((old state).games)
+  claim identical(state.scorebooks, (old state).scorebooks)
+    and identical(state.teams, (old state).teams)
+    and identical(state.plans, (old state).plans)
+
+  add_games(edit state.games, number, season)
+  start_afresh(edit state, number, season.teams)
+  state.seasons.insert(number, season)
+}
+
+fn add_games(edit games: Games, number: Int, season: Season) {
+  proved require season.teams.size >= 2 and season.teams.all_distinct(team => team)
+  claim adds_nights(old games, games, number, season.teams, season.nights.size)
+
+  for done in 0..season.nights.size {
+    invariant adds_nights(old games, games, number, season.teams, done)
+
+    add_night(edit games, number, done + 1, season.teams)
+  }
+}
+
+fn add_night(edit games: Games, number: Int, night: Night, teams: [Text]) {
+  proved require teams.size >= 2 and teams.all_distinct(team => team)
+  claim games.has_same_origin(old games) and games.row((number, night, 1)) is not none
+  claim every key: GameKey {
+    if is_new(old games, games, key) {
+      key.0 == number and key.1 == night and is_fixture(games, key, teams)
+    } else {
+      identical(games.row(key), (old games).row(key))
+    }
+  }
+
+  claim are_new_games_apart(old games, games)
+
+  pairings = schedule.pairings(teams.size, night)
+  for index, pairing in pairings {
+    invariant games.has_same_origin(old games)
+    invariant every key: GameKey {
+      if key.0 == number and key.1 == night and 1 <= key.2 <= index {
+        (old games).row(key) is none
+          and games.row(key) is some(game)
+          and game.score is none
+          and game.away == teams[pairings[key.2 - 1].away]
+          and game.home == teams[pairings[key.2 - 1].home]
+      } else {
+        identical(games.row(key), (old games).row(key))
+      }
+    }
+
+    game = Game { away: teams[pairing.away], home: teams[pairing.home] }
+    games.insert((number, night, index + 1), game)
+  }
+}
+
+fn start_afresh(edit state: State, number: Int, teams: [Text]) {
+  claim identical(state, State { ..old state, rosters: state.rosters, totals: state.totals })
 
   for team in teams {
     state.edit_roster(team, roster => roster.rest_fully())
     state.totals.insert((number, team), Totals {})
   }
-
-  state.seasons.insert(number, season)
 }
 
 // Calls off the nights that are left. Those that were played stand.
@@ -112,11 +174,33 @@ fn end_early(caller: Staff<Text>, request: Request, season: Int) -> Response {
   database.write(request, caller, (state, _) => {
     var ended = error.found(state.seasons.get(season))
     ended.nights.truncate(ended.nights_played)
-    for key in state.games.all().under(season).from((season, ended.nights_played + 1)).keys() {
-      state.games.remove(key)
-    }
-
+    drop_games(edit state.games, season, ended.nights_played)
     state.seasons.put(season, ended)
     http.json_of(200, reply(season, ended))
   })
+}
+
+fn drop_games(edit games: Games, season: Int, last_night: Size) {
+  claim games.has_same_origin(old games)
+  claim every key: GameKey {
+    if key.0 == season and key.1 > last_night {
+      games.row(key) is none
+    } else {
+      identical(games.row(key), (old games).row(key))
+    }
+  }
+
+  keys = games.all().under(season).keys().filter(key => key.1 > last_night)
+  for done, key in keys {
+    invariant games.has_same_origin(old games)
+    invariant every other: GameKey {
+      if keys[..done].has(other) {
+        games.row(other) is none
+      } else {
+        identical(games.row(other), (old games).row(other))
+      }
+    }
+
+    games.remove(key)
+  }
 }

@@ -1,5 +1,7 @@
 // The stored data, and the rules that it follows. Rows are kept in memory, and each change is
 // synced to a log on disk before its response is sent.
+part valid_state
+
 import unicode
 import server/private_rows { Private }
 import server/saved_state { Tx }
@@ -49,6 +51,7 @@ pub type Night = Int where it >= 1
 // A season, a night in that season, and a game on that night. Each counts from 1.
 pub type GameKey = (Int, Int, Int)
 pub data Game { away: Text, home: Text, score: Score? = none }
+pub type Games = store.Table<GameKey, Game>
 
 pub type State {
   pub teams: store.Table<Text, Team, store.InMemory, TeamIndexes> = store.Table(),
@@ -91,7 +94,7 @@ pub State is saved_state.Stored {
   // saved.
   fn rules(before: State, after: State, edit tx: Tx) {
     // A new table won't compile until it's listed here.
-    State { teams, rosters: _, plans, seasons: _, games, scorebooks, totals: _ } = after
+    State { teams, rosters: _, plans, seasons, games, scorebooks, totals: _ } = after
 
     by_commissioner = teams.all_changes(before.teams, (_, _, _) => tx.role >= commissioner_role)
     kept_teams = tx.keeps_rule("only the commissioner hands out teams", by_commissioner)
@@ -117,5 +120,69 @@ pub State is saved_state.Stored {
     results_stand = games.all_old_rows(before.games, game => game.score is none)
       and scorebooks.all_old_rows(before.scorebooks, _ => false)
     tx.guard_rule("a game that has been played never changes", results_stand)
+
+    scores_match = games.all_changes(before.games, (key, _, _) => after.has_one_score(key))
+      and scorebooks.all_changes(before.scorebooks, (key, _, _) => after.has_one_score(key))
+    tx.guard_rule("a game's score is that of its scorebook", scores_match)
+
+    in_order = seasons.all_changes(before.seasons, (_, was, now) => is_next_step(was, now))
+    tx.guard_rule("a season keeps its teams, and goes forward a night at a time", in_order)
+
+    nights_match = games.all_changes(before.games, (key, _, _) => after.fits_season(key))
+      and seasons.all_changes(
+        before.seasons,
+        (number, was, now) => now is some(season) and after.fits_games(number, was, season),
+      )
+    tx.guard_rule("the games with scores are those of the nights played", nights_match)
+
+    // These depend on rows that a change doesn't read, so they're proved from `is_valid`.
+    if not tx.skips_proof {
+      proved require if before.is_valid() { after.is_valid() }
+      proved require if before.is_valid() { results_stand }
+      proved require if before.is_valid() { scores_match }
+      proved require if before.is_valid() { in_order }
+      proved require if before.is_valid() { nights_match }
+    }
   }
+}
+
+// A game has both a score and a scorebook, which agree, or it has neither.
+fn State.has_one_score(self, key: GameKey) -> Bool {
+  @games.get(key)?.score == @scorebooks.read(key, book => book.score())
+}
+
+fn is_next_step(before: Season?, after: Season?) -> Bool {
+  now = after else return false
+  was = before else return now.nights_played == 0
+  now.teams == was.teams
+    and now.nights_played - was.nights_played is 0 | 1
+    and now.nights_played <= now.nights.size
+}
+
+// A game has a score once its night is played, and is only dropped if that night is called off.
+fn State.fits_season(self, key: GameKey) -> Bool {
+  claim if @is_valid() and @games.row(key) is not none { result }
+  claim if @games.row(key) is none
+      and @seasons.row(key.0) is some(season)
+      and key.1 > season.nights.size {
+    result
+  }
+
+  (number, night, _) = key
+  (played, nights) =
+    @seasons.read(number, season => (season.nights_played, season.nights.size)) else return false
+  game = @games.get(key) else return night > nights
+  1 <= night <= nights and (game.score is not none) == (night <= played)
+}
+
+// The latest night played has games, all with scores, and a night that's called off has none.
+fn State.fits_games(self, number: Int, before: Season?, season: Season) -> Bool {
+  claim if @is_valid() and identical(@seasons.row(number), some(season)) { result }
+
+  latest = @games.all().under((number, season.nights_played)).keys()
+  is_resized = before?.nights.size != season.nights.size
+  (season.nights_played == 0 or @games.has((number, season.nights_played, 1)))
+    and latest.all(key => @games.get(key)?.score is not none)
+    and not (is_resized
+      and @games.all().under(number).keys().any(key => key.1 > season.nights.size))
 }

@@ -1,32 +1,71 @@
 // These tests break each rule in `State.rules` on purpose. The routes never do, so nothing else
 // would notice if a rule were weakened or removed.
 
-const no_starters = scorebook.Starters { batting_order: [], pitcher: 14 }
-const blank_book = Scorebook { away_starters: no_starters, home_starters: no_starters, halves: [] }
+import ./baseball/scorebook { Half }
 
-fn final_score(away: Int, home: Int) -> Game {
-  Game { away: "owls", home: "moles", score: Score { away, home } }
+const no_starters = scorebook.Starters { batting_order: [], pitcher: 14 }
+
+fn book_for(away: Size, home: Size) -> Scorebook {
+  top = Half {
+    inning: 1,
+    batting: :away,
+    batters: away + 3,
+    outs: 3,
+    runs: away,
+    left_on_base: 0,
+    events: [],
+  }
+
+  bottom = Half { ..top, batting: :home, batters: home + 3, runs: home }
+  Scorebook { away_starters: no_starters, home_starters: no_starters, halves: [top, bottom] }
+}
+
+const unplayed = Game { away: "owls", home: "moles" }
+
+fn final_score(away: Int, home: Int) -> Game { Game { ..unplayed, score: Score { away, home } } }
+
+fn save_result(edit state: State, key: GameKey, away: Size, home: Size) {
+  state.games.put(key, final_score(away, home))
+  state.scorebooks.put(key, book_for(away, home))
+}
+
+fn season_of(nights: Size, played: Size) -> Season {
+  Season {
+    teams: ["owls", "moles"],
+    nights: List.filled(nights, Moment.epoch()),
+    nights_played: played,
+  }
+}
+
+fn play_second_night(edit state: State) {
+  save_result(edit state, (1, 2, 1), 2, 3)
+  save_result(edit state, (1, 2, 2), 1, 0)
+  state.seasons.put(1, season_of(3, played: 2))
 }
 
 fn anns_plan() -> Plan {
   Plan { ..plan.standard(), instructions: plan.standard().instructions[1..] }
 }
 
-// Returns whether the rules let `user_id` make this edit, in a league where Ann manages the Owls.
-// They've played on the first night, and not yet on the second.
-fn is_allowed(user_id: Str, make_edit: fn(edit State)) -> Bool {
+// Returns the rule that stops `user_id` from making this edit, in a league where Ann manages the
+// Owls. The first of three nights has been played, and the second has two games.
+fn broken_rule(user_id: Str, make_edit: fn(edit State)) -> Text? {
   var before = State {}
   before.teams.insert("owls", Team { name: "Owls", manager: "ann" })
   before.plans.insert("owls", Private("owls", anns_plan()))
-  before.games.insert((1, 1, 1), final_score(3, 2))
-  before.scorebooks.insert((1, 1, 1), blank_book)
-  before.games.insert((1, 2, 1), Game { away: "owls", home: "moles" })
+  before.seasons.insert(1, season_of(3, played: 1))
+  save_result(edit before, (1, 1, 1), 3, 2)
+  for key in [(1, 2, 1), (1, 2, 2), (1, 3, 1)] { before.games.insert(key, unplayed) }
 
   role = if user_id == "commissioner" { commissioner_role } else { 0 }
   var after = copy before, tx = saved_state.fake_tx(user_id, Moment.epoch(), role)
   make_edit(edit after)
   saved_state.run_rules(before, after, edit tx)
-  tx.broken_rule is none
+  tx.broken_rule.map(rule => "{rule.text()}")
+}
+
+fn is_allowed(user_id: Str, make_edit: fn(edit State)) -> Bool {
+  broken_rule(user_id, make_edit) is none
 }
 
 fn hand_to_bo(edit state: State) {
@@ -64,8 +103,61 @@ test "while a team keeps its manager, nobody else changes its plan" {
 
 test "a game that has been played never changes" {
   who = each("commissioner", "")
-  expect is_allowed(who, state => state.games.put((1, 2, 1), final_score(2, 3)))
-  expect not is_allowed(who, state => state.games.put((1, 1, 1), final_score(2, 3)))
-  expect not is_allowed(who, state => state.games.remove((1, 1, 1)))
-  expect not is_allowed(who, state => state.scorebooks.remove((1, 1, 1)))
+  rule = "a game that has been played never changes"
+  expect is_allowed(who, play_second_night)
+  expect broken_rule(who, state => state.games.put((1, 1, 1), final_score(2, 3))) == rule
+  expect broken_rule(who, state => save_result(edit state, (1, 1, 1), 2, 3)) == rule
+  expect broken_rule(who, state => state.games.remove((1, 1, 1))) == rule
+  expect broken_rule(who, state => state.scorebooks.remove((1, 1, 1))) == rule
+}
+
+// Returns the rule that's broken if the second night is played with this slip.
+fn broken_by_slip(slip: fn(edit State)) -> Text? {
+  broken_rule("", state => {
+    play_second_night(edit state)
+    slip(edit state)
+  })
+}
+
+test "a game's score is that of its scorebook" {
+  rule = "a game's score is that of its scorebook"
+  expect broken_by_slip(state => state.scorebooks.remove((1, 2, 1))) == rule
+  expect broken_by_slip(state => state.games.put((1, 2, 1), final_score(3, 2))) == rule
+  expect broken_by_slip(state => state.scorebooks.put(each((1, 3, 1), (9, 1, 1)), book_for(1, 0)))
+    == rule
+}
+
+test "a season keeps its teams, and goes forward a night at a time" {
+  rule = "a season keeps its teams, and goes forward a night at a time"
+  expect broken_rule("", state => state.seasons.remove(1)) == rule
+  expect broken_rule("", state => state.seasons.put(2, season_of(1, played: 1))) == rule
+  for season in [
+    season_of(3, played: 0),
+    season_of(3, played: 3),
+    season_of(0, played: 1),
+    Season { ..season_of(3, played: 1), teams: ["owls"] },
+  ] {
+    expect broken_rule("", state => state.seasons.put(1, season)) == rule
+  }
+}
+
+test "the games with scores are those of the nights played" {
+  rule = "the games with scores are those of the nights played"
+  expect broken_by_slip(state => state.seasons.put(1, season_of(3, played: 1))) == rule
+  expect broken_by_slip(state => save_result(edit state, (1, 3, 1), 1, 0)) == rule
+  expect broken_rule("", state => {
+    save_result(edit state, (1, 2, 1), 2, 3)
+    state.seasons.put(1, season_of(3, played: 2))
+  }) == rule
+
+  stray = each((1, 1, 2), (1, 0, 1), (1, 4, 1), (2, 1, 1))
+  expect broken_rule("", state => state.games.put(stray, unplayed)) == rule
+}
+
+test "a game is dropped just if its night is called off" {
+  (is_called_off, is_dropped) = (each(true, false), each(true, false))
+  expect (is_called_off == is_dropped) == is_allowed("commissioner", state => {
+    if is_called_off { state.seasons.put(1, season_of(2, played: 1)) }
+    if is_dropped { state.games.remove((1, 3, 1)) }
+  })
 }

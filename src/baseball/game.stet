@@ -38,12 +38,10 @@ fn Dugout.new(club: Club, entrant: Entrant) -> Dugout {
 pub fn play(edit rng: Rng, visitors: Entrant, hosts: Entrant) -> Played {
   claim never uses play_batter except [play_turn]
   claim never uses Side.substitute except [play_turn]
-  claim every half in result.book.halves { is_accounted_for(half) and half.accounts_for_everyone() }
-  claim scorebook.names_active_players(result.book.halves, :away, result.book.away_starters)
-  claim scorebook.names_active_players(result.book.halves, :home, result.book.home_starters)
+  claim every half in result.book.halves { is_accounted_for(half) }
+  claim result.book.keeps_rules()
   claim scorebook.is_tired_by(result.book.halves, :away, visitors.roster, result.away)
   claim scorebook.is_tired_by(result.book.halves, :home, hosts.roster, result.home)
-  claim scorebook.runs_by(result.book.halves, :away) != scorebook.runs_by(result.book.halves, :home)
 
   var away = Dugout(:away, visitors), home = Dugout(:home, hosts)
   var halves = List<Half>(), inning = 1

@@ -61,7 +61,11 @@ pub Scorebook is Json
 pub data Score { away: Int, home: Int }
 pub Score is Json
 
-pub fn Scorebook.score(self) -> Score { Score { away: @runs(:away), home: @runs(:home) } }
+pub fn Scorebook.score(self) -> Score {
+  claim result.away == runs_by(@halves, :away) and result.home == runs_by(@halves, :home)
+
+  Score { away: @runs(:away), home: @runs(:home) }
+}
 
 pub fn Scorebook.runs(self, club: Club) -> Int {
   @halves.sum(half => if half.batting == club { half.runs } else { 0 })

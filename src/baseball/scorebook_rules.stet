@@ -2,6 +2,20 @@
 // are for claims, and call none of the code that plays a game.
 part of scorebook
 
+// Whether this is the record of a game that kept the rules, and ended with this score.
+pub spec fn Scorebook.is_final(self, score: Score) -> Bool {
+  score.away == runs_by(@halves, :away) and score.home == runs_by(@halves, :home) and @keeps_rules()
+}
+
+pub spec fn Scorebook.keeps_rules(self) -> Bool {
+  opaque
+
+  names_active_players(@halves, :away, @away_starters)
+    and names_active_players(@halves, :home, @home_starters)
+    and (every half in @halves { half.accounts_for_everyone() })
+    and runs_by(@halves, :away) != runs_by(@halves, :home)
+}
+
 // Every line names only players of this club who are in the game by then, and every substitute is
 // new to it. So nobody bats, runs, pitches or comes in after a line that replaced them.
 pub spec fn names_active_players(halves: [Half], club: Club, starters: Starters) -> Bool {

@@ -1,0 +1,37 @@
+// Terms for the claims on a new season's games.
+part of seasons
+
+spec fn is_new(before: Games, after: Games, key: GameKey) -> Bool {
+  before.row(key) is none and after.row(key) is not none
+}
+
+spec fn is_fixture(games: Games, key: GameKey, teams: [Text]) -> Bool {
+  games.row(key) is some(game)
+    and game.score is none
+    and game.away != game.home
+    and teams.has(game.away)
+    and teams.has(game.home)
+}
+
+spec fn are_new_games_apart(before: Games, after: Games) -> Bool {
+  every key: GameKey {
+    every other: GameKey {
+      if is_new(before, after, key) and is_new(before, after, other) {
+        state.are_apart(after, key, other)
+      }
+    }
+  }
+}
+
+spec fn adds_nights(before: Games, after: Games, number: Int, teams: [Text], nights: Int) -> Bool {
+  after.has_same_origin(before)
+    and (every night in 1..=nights { after.row((number, night, 1)) is not none })
+    and are_new_games_apart(before, after)
+    and every key: GameKey {
+      if is_new(before, after, key) {
+        key.0 == number and 1 <= key.1 <= nights and is_fixture(after, key, teams)
+      } else {
+        identical(after.row(key), before.row(key))
+      }
+    }
+}
