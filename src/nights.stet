@@ -11,7 +11,7 @@ import server/verbs { Verbs }
 import ./baseball/game { Entrant }
 import ./baseball/scorebook { Club, Scorebook }
 import ./games
-import ./state { database, Game, GameKey, Night, State }
+import ./state { database, Game, GameKey, Night, State, carries_fatigue }
 
 pub fn add_routes(edit router: http.Router<Text>) {
   router.background(
@@ -43,6 +43,8 @@ fn play_early(caller: Staff<Text>, request: Request, season: Int, night: Night) 
 }
 
 fn play_next_night(edit state: State, edit tx: Tx, season_number: Int) {
+  claim if (old state).is_valid() { carries_fatigue(old state, state) }
+
   var season = state.seasons.get(season_number) else panic("a season is never removed")
   night = season.nights_played + 1
 
@@ -67,7 +69,16 @@ fn play_games(edit state: State, edit rng: Rng, season: Int, night: Int) {
     }
   }
 
+  claim if (old state).is_valid() {
+    every index: Int { has_worked(old state, state, (season, night, index)) }
+  }
+
+  claim every team: Text {
+    if (old state).is_idle(season, night, team) { is_left_alone(old state, state, team) }
+  }
+
   keys = state.games.all().under((season, night)).keys()
+  prove every key in keys { key.0 == season and key.1 == night }
   for done, key in keys {
     invariant has_same_league(old state, state)
     invariant every other: GameKey {
@@ -78,19 +89,44 @@ fn play_games(edit state: State, edit rng: Rng, season: Int, night: Int) {
       }
     }
 
+    invariant if (old state).is_valid() {
+      every earlier in keys[..done] { has_worked(old state, state, earlier) }
+    }
+
+    invariant every team: Text {
+      if every earlier in keys[..done] { not plays_in(old state, earlier, team) } {
+        is_left_alone(old state, state, team)
+      }
+    }
+
+    spec before = state
     play_game(edit state, edit rng, key)
+    proof if (old state).is_valid() { one_more_game(old state, before, state, keys[..done], key) }
   }
 }
 
 fn rest(edit state: State, teams: [Text]) {
   claim identical(state, State { ..old state, rosters: state.rosters })
+  claim if teams.all_distinct(team => team) { have_rested(old state, state, teams) }
 
-  for team in teams { state.edit_roster(team, roster => roster.rest_overnight()) }
+  for done, team in teams {
+    invariant identical(state, State { ..old state, rosters: state.rosters })
+    invariant if teams.all_distinct(it => it) { have_rested(old state, state, teams[..done]) }
+
+    state.edit_roster(team, roster => roster.rest_overnight())
+  }
 }
 
 fn play_game(edit state: State, edit rng: Rng, key: GameKey) {
   claim has_same_league(old state, state) and is_played(old state, state, key)
   claim every other: GameKey { other == key or is_untouched(old state, state, other) }
+  claim if (old state).games.row(key) is some(game) and game.away != game.home {
+    has_worked(old state, state, key)
+  }
+
+  claim every team: Text {
+    plays_in(old state, key, team) or is_left_alone(old state, state, team)
+  }
 
   Game { away, home, .. } = state.games.get(key) else panic("the game is on the schedule")
   played = game.play(edit rng, entrant(state, away), entrant(state, home))

@@ -23,3 +23,69 @@ spec fn is_untouched(before: State, after: State, key: GameKey) -> Bool {
   identical(after.games.row(key), before.games.row(key))
     and identical(after.scorebooks.row(key), before.scorebooks.row(key))
 }
+
+spec fn plays_in(league: State, key: GameKey, team: Text) -> Bool {
+  league.games.row(key) is some(game) and game.has(team)
+}
+
+// Both teams in this game, if there is one, have done the work that's in its scorebook.
+spec fn has_worked(before: State, after: State, key: GameKey) -> Bool {
+  game = before.games.row(key) else return true
+  book = after.scorebooks.row(key) else return false
+  is_tired(before, after, game.away, book, :away)
+    and is_tired(before, after, game.home, book, :home)
+}
+
+spec fn is_tired(before: State, after: State, team: Text, book: Scorebook, club: Club) -> Bool {
+  before.rosters.row(team) is some(was)
+    and after.rosters.row(team) is some(now)
+    and scorebook.is_tired_by(book.halves, club, was, now)
+}
+
+spec fn is_left_alone(before: State, after: State, team: Text) -> Bool {
+  after.rosters.row(team) == before.rosters.row(team)
+}
+
+spec fn have_rested(before: State, after: State, teams: [Text]) -> Bool {
+  every team: Text {
+    if teams.has(team) {
+      before.rosters.row(team) is some(was)
+        and after.rosters.row(team) is some(now)
+        and now.is_rested_from(was)
+    } else {
+      after.rosters.row(team) == before.rosters.row(team)
+    }
+  }
+}
+
+// No two of a night's games share a team, so playing one leaves what the others did alone.
+proof fn one_more_game(start: State, before: State, after: State, done: [GameKey], key: GameKey) {
+  require start.is_valid(), start.games.row(key) is not none, is_untouched(start, before, key)
+  require every earlier in done {
+    earlier.0 == key.0
+      and earlier.1 == key.1
+      and earlier.2 != key.2
+      and has_worked(start, before, earlier)
+      and is_untouched(before, after, earlier)
+  }
+
+  require every team: Text {
+    if every earlier in done { not plays_in(start, earlier, team) } {
+      is_left_alone(start, before, team)
+    }
+  }
+
+  require every team: Text {
+    plays_in(before, key, team) or is_left_alone(before, after, team)
+  }
+
+  require has_worked(before, after, key)
+  claim has_worked(start, after, key)
+    and every earlier in done { has_worked(start, after, earlier) }
+
+  prove every earlier in done { state.are_apart(start.games, key, earlier) }
+
+  if start.games.row(key) is some(game) {
+    prove is_left_alone(start, before, game.away) and is_left_alone(start, before, game.home)
+  }
+}

@@ -35,3 +35,13 @@ spec fn adds_nights(before: Games, after: Games, number: Int, teams: [Text], nig
       }
     }
 }
+
+spec fn are_fresh(before: State, after: State, teams: [Text]) -> Bool {
+  every team: Text {
+    if teams.has(team) {
+      state.is_fresh(before, after, team)
+    } else {
+      after.rosters.row(team) == before.rosters.row(team)
+    }
+  }
+}

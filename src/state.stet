@@ -1,14 +1,14 @@
 // The stored data, and the rules that it follows. Rows are kept in memory, and each change is
 // synced to a log on disk before its response is sent.
-part valid_state
+part change_rules, valid_state
 
 import unicode
 import server/private_rows { Private }
 import server/saved_state { Tx }
 import server/store
 import ./baseball/plan { Plan }
-import ./baseball/players { Roster }
-import ./baseball/scorebook { Score, Scorebook }
+import ./baseball/players { Number, Roster }
+import ./baseball/scorebook { Club, Score, Scorebook }
 import ./baseball/totals { Totals }
 
 pub const commissioner_role = 1
@@ -142,6 +142,7 @@ pub State is saved_state.Stored {
       proved require if before.is_valid() { scores_match }
       proved require if before.is_valid() { in_order }
       proved require if before.is_valid() { nights_match }
+      proved require if before.is_valid() { carries_fatigue(before, after) }
     }
   }
 }

@@ -77,6 +77,14 @@ pub spec fn Roster.has_same_players(self, before: Roster) -> Bool {
     }
 }
 
+pub spec fn Roster.is_rested_from(self, before: Roster) -> Bool {
+  opaque
+
+  @has_same_players(before) and every number: Number {
+    @fatigue_of(number) == after_rest(number, before.fatigue_of(number))
+  }
+}
+
 // What's left of a player's fatigue after one night's rest.
 pub spec fn after_rest(number: Number, fatigue: Int) -> Int {
   if number <= 13 { fatigue * 3 / 4 } else { max(fatigue - 20, 0) }
@@ -112,10 +120,7 @@ fn Pitcher.rest(edit self) {
 }
 
 pub fn Roster.rest_overnight(edit self) {
-  claim @has_same_players(old self)
-  claim every number: Number {
-    @fatigue_of(number) == after_rest(number, (old self).fatigue_of(number))
-  }
+  claim @is_rested_from(old self)
 
   for edit batter in @batters { batter.rest() }
   for edit pitcher in @pitchers { pitcher.rest() }

@@ -157,11 +157,41 @@ pub spec fn Runners.count(self) -> Int { [@first, @second, @third].count(base =>
 
 // Each of the club's players is tired by just the work that these halves credit them with.
 pub spec fn is_tired_by(halves: [Half], club: Club, before: Roster, after: Roster) -> Bool {
+  opaque
+
   after.has_same_players(before) and every number: Number {
-    stamina = before.stamina_of(number)
-    work = halves.sum(half => work_in(half.events, half.batting == club, number, stamina))
-    after.fatigue_of(number) == min(before.fatigue_of(number) + work, 100)
+    after.fatigue_of(number) == fatigue_after(halves, club, before, number)
   }
+}
+
+// The same, and then they've all had one night's rest.
+pub spec fn is_morning_after(halves: [Half], club: Club, before: Roster, after: Roster) -> Bool {
+  opaque
+
+  after.has_same_players(before) and every number: Number {
+    after.fatigue_of(number)
+      == players.after_rest(number, fatigue_after(halves, club, before, number))
+  }
+}
+
+pub proof fn rest_follows_work(
+  halves: [Half],
+  club: Club,
+  before: Roster,
+  tired: Roster,
+  rested: Roster,
+) {
+  about is_tired_by(halves, club, before, tired), rested.is_rested_from(tired)
+
+  require is_tired_by(halves, club, before, tired), rested.is_rested_from(tired)
+
+  claim is_morning_after(halves, club, before, rested)
+}
+
+spec fn fatigue_after(halves: [Half], club: Club, before: Roster, number: Number) -> Int {
+  stamina = before.stamina_of(number)
+  work = halves.sum(half => work_in(half.events, half.batting == club, number, stamina))
+  min(before.fatigue_of(number) + work, 100)
 }
 
 pub spec fn work_in(events: [Event], is_batting: Bool, number: Int, stamina: Rating) -> Int {

@@ -1,0 +1,66 @@
+// What a change may do to the rosters and the totals. `State.rules` proves these of every change.
+// Nothing here runs.
+part of state
+
+// Fatigue changes only when a team's season begins, or one of its nights is played.
+pub spec fn carries_fatigue(before: State, after: State) -> Bool {
+  (every number: Int {
+    if after.seasons.row(number) is some(season) {
+      every team in season.teams {
+        (if begins(before, after, number) { is_fresh(before, after, team) })
+          and if plays_night(before, after, number) {
+            has_slept(before, after, number, season.nights_played, team)
+          }
+      }
+    }
+  })
+    and every team: Text {
+      if before.rosters.row(team) is some(roster) and after.rosters.row(team) != roster {
+        any number: Int {
+          (begins(before, after, number) or plays_night(before, after, number))
+            and after.seasons.row(number) is some(season)
+            and season.teams.has(team)
+        }
+      }
+    }
+}
+
+spec fn begins(before: State, after: State, season: Int) -> Bool {
+  before.seasons.row(season) is none and after.seasons.row(season) is not none
+}
+
+spec fn plays_night(before: State, after: State, season: Int) -> Bool {
+  before.seasons.row(season) is some(was)
+    and after.seasons.row(season) is some(now)
+    and now.nights_played != was.nights_played
+}
+
+pub spec fn is_fresh(before: State, after: State, team: Text) -> Bool {
+  before.rosters.row(team) is some(was)
+    and after.rosters.row(team) is some(now)
+    and now.has_same_players(was)
+    and every number: Number { now.fatigue_of(number) == 0 }
+}
+
+// The team has done the work in its scorebook for this night, if it played, and then rested once.
+pub spec fn has_slept(before: State, after: State, season: Int, night: Int, team: Text) -> Bool {
+  was = before.rosters.row(team) else return false
+  now = after.rosters.row(team) else return false
+  (if after.is_idle(season, night, team) { now.is_rested_from(was) }) and every index: Int {
+    key = (season, night, index)
+    if after.games.row(key) is some(game) and game.has(team) {
+      after.scorebooks.row(key) is some(book)
+        and scorebook.is_morning_after(book.halves, game.club_of(team), was, now)
+    }
+  }
+}
+
+pub spec fn State.is_idle(self, season: Int, night: Int, team: Text) -> Bool {
+  every index: Int {
+    if @games.row((season, night, index)) is some(game) { not game.has(team) }
+  }
+}
+
+pub spec fn Game.club_of(self, team: Text) -> Club {
+  if team == @away { :away } else { :home }
+}
