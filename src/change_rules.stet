@@ -55,6 +55,48 @@ pub spec fn has_slept(before: State, after: State, season: Int, night: Int, team
   }
 }
 
+// A team's totals start empty, and change only by adding its game on a night that's played.
+pub spec fn keeps_totals(before: State, after: State) -> Bool {
+  every number: Int {
+    every team: Text {
+      if after.seasons.row(number) is some(season)
+          and season.teams.has(team)
+          and begins(before, after, number) {
+        after.totals.row((number, team)) == Totals {}
+      } else if after.seasons.row(number) is some(season)
+          and plays_night(before, after, number)
+          and not after.is_idle(number, season.nights_played, team) {
+        every index: Int {
+          has_counted(before, after, (number, season.nights_played, index), team)
+        }
+      } else {
+        after.totals.row((number, team)) == before.totals.row((number, team))
+      }
+    }
+  }
+}
+
+// If the team is in this game, its totals have gained just what's in the game's scorebook.
+pub spec fn has_counted(before: State, after: State, key: GameKey, team: Text) -> Bool {
+  game = after.games.row(key) else return true
+  if not game.has(team) { return true }
+  after.scorebooks.row(key) is some(book)
+    and adds_to_totals(before, after, key.0, team, book, game.club_of(team))
+}
+
+pub spec fn adds_to_totals(
+  before: State,
+  after: State,
+  season: Int,
+  team: Text,
+  book: Scorebook,
+  club: Club,
+) -> Bool {
+  before.totals.row((season, team)) is some(was)
+    and after.totals.row((season, team)) is some(now)
+    and now.adds_game(was, book, club)
+}
+
 pub spec fn State.is_idle(self, season: Int, night: Int, team: Text) -> Bool {
   every index: Int {
     if @games.row((season, night, index)) is some(game) { not game.has(team) }

@@ -11,7 +11,9 @@ import server/verbs { Verbs }
 import ./baseball/game { Entrant }
 import ./baseball/scorebook { Club, Scorebook }
 import ./games
-import ./state { database, Game, GameKey, Night, State, carries_fatigue }
+import ./state {
+  database, Game, GameKey, Night, State, adds_to_totals, carries_fatigue, keeps_totals,
+}
 
 pub fn add_routes(edit router: http.Router<Text>) {
   router.background(
@@ -44,6 +46,7 @@ fn play_early(caller: Staff<Text>, request: Request, season: Int, night: Night) 
 
 fn play_next_night(edit state: State, edit tx: Tx, season_number: Int) {
   claim if (old state).is_valid() { carries_fatigue(old state, state) }
+  claim if (old state).is_valid() { keeps_totals(old state, state) }
 
   var season = state.seasons.get(season_number) else panic("a season is never removed")
   night = season.nights_played + 1
@@ -60,7 +63,7 @@ fn play_next_night(edit state: State, edit tx: Tx, season_number: Int) {
 }
 
 fn play_games(edit state: State, edit rng: Rng, season: Int, night: Int) {
-  claim has_same_league(old state, state)
+  claim has_same_league(old state, state, season)
   claim every key: GameKey {
     if key.0 == season and key.1 == night and (old state).games.row(key) is not none {
       is_played(old state, state, key)
@@ -74,13 +77,13 @@ fn play_games(edit state: State, edit rng: Rng, season: Int, night: Int) {
   }
 
   claim every team: Text {
-    if (old state).is_idle(season, night, team) { is_left_alone(old state, state, team) }
+    if (old state).is_idle(season, night, team) { is_left_alone(old state, state, season, team) }
   }
 
   keys = state.games.all().under((season, night)).keys()
   prove every key in keys { key.0 == season and key.1 == night }
   for done, key in keys {
-    invariant has_same_league(old state, state)
+    invariant has_same_league(old state, state, season)
     invariant every other: GameKey {
       if keys[..done].has(other) {
         is_played(old state, state, other)
@@ -95,7 +98,7 @@ fn play_games(edit state: State, edit rng: Rng, season: Int, night: Int) {
 
     invariant every team: Text {
       if every earlier in keys[..done] { not plays_in(old state, earlier, team) } {
-        is_left_alone(old state, state, team)
+        is_left_alone(old state, state, season, team)
       }
     }
 
@@ -118,14 +121,14 @@ fn rest(edit state: State, teams: [Text]) {
 }
 
 fn play_game(edit state: State, edit rng: Rng, key: GameKey) {
-  claim has_same_league(old state, state) and is_played(old state, state, key)
+  claim has_same_league(old state, state, key.0) and is_played(old state, state, key)
   claim every other: GameKey { other == key or is_untouched(old state, state, other) }
   claim if (old state).games.row(key) is some(game) and game.away != game.home {
     has_worked(old state, state, key)
   }
 
   claim every team: Text {
-    plays_in(old state, key, team) or is_left_alone(old state, state, team)
+    plays_in(old state, key, team) or is_left_alone(old state, state, key.0, team)
   }
 
   Game { away, home, .. } = state.games.get(key) else panic("the game is on the schedule")
@@ -139,6 +142,10 @@ fn play_game(edit state: State, edit rng: Rng, key: GameKey) {
 }
 
 fn add_to_totals(edit state: State, season: Int, team_id: Str, book: Scorebook, club: Club) {
+  claim identical(state, State { ..old state, totals: state.totals })
+  claim state.totals.differs_only_at((old state).totals, (season, team_id))
+  claim adds_to_totals(old state, state, season, team_id, book, club)
+
   var totals = state.totals_of(season, team_id)
   totals.add_game(book, club)
   state.totals.put((season, team_id), totals)

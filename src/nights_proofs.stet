@@ -1,12 +1,16 @@
 // Terms for the claims on what a night's games change.
 part of nights
 
-spec fn has_same_league(before: State, after: State) -> Bool {
+// Nothing has changed but results, rosters and this season's totals.
+spec fn has_same_league(before: State, after: State, season: Int) -> Bool {
   identical(after.teams, before.teams)
     and identical(after.plans, before.plans)
     and identical(after.seasons, before.seasons)
     and after.games.has_same_origin(before.games)
     and after.scorebooks.has_same_origin(before.scorebooks)
+    and every key: (Int, Text) {
+      key.0 == season or after.totals.row(key) == before.totals.row(key)
+    }
 }
 
 spec fn is_played(before: State, after: State, key: GameKey) -> Bool {
@@ -28,12 +32,14 @@ spec fn plays_in(league: State, key: GameKey, team: Text) -> Bool {
   league.games.row(key) is some(game) and game.has(team)
 }
 
-// Both teams in this game, if there is one, have done the work that's in its scorebook.
+// Both teams in this game, if there is one, are tired by its scorebook and credited with it.
 spec fn has_worked(before: State, after: State, key: GameKey) -> Bool {
   game = before.games.row(key) else return true
   book = after.scorebooks.row(key) else return false
   is_tired(before, after, game.away, book, :away)
     and is_tired(before, after, game.home, book, :home)
+    and adds_to_totals(before, after, key.0, game.away, book, :away)
+    and adds_to_totals(before, after, key.0, game.home, book, :home)
 }
 
 spec fn is_tired(before: State, after: State, team: Text, book: Scorebook, club: Club) -> Bool {
@@ -42,8 +48,9 @@ spec fn is_tired(before: State, after: State, team: Text, book: Scorebook, club:
     and scorebook.is_tired_by(book.halves, club, was, now)
 }
 
-spec fn is_left_alone(before: State, after: State, team: Text) -> Bool {
+spec fn is_left_alone(before: State, after: State, season: Int, team: Text) -> Bool {
   after.rosters.row(team) == before.rosters.row(team)
+    and after.totals.row((season, team)) == before.totals.row((season, team))
 }
 
 spec fn have_rested(before: State, after: State, teams: [Text]) -> Bool {
@@ -71,12 +78,12 @@ proof fn one_more_game(start: State, before: State, after: State, done: [GameKey
 
   require every team: Text {
     if every earlier in done { not plays_in(start, earlier, team) } {
-      is_left_alone(start, before, team)
+      is_left_alone(start, before, key.0, team)
     }
   }
 
   require every team: Text {
-    plays_in(before, key, team) or is_left_alone(before, after, team)
+    plays_in(before, key, team) or is_left_alone(before, after, key.0, team)
   }
 
   require has_worked(before, after, key)
@@ -86,6 +93,7 @@ proof fn one_more_game(start: State, before: State, after: State, done: [GameKey
   prove every earlier in done { state.are_apart(start.games, key, earlier) }
 
   if start.games.row(key) is some(game) {
-    prove is_left_alone(start, before, game.away) and is_left_alone(start, before, game.home)
+    prove is_left_alone(start, before, key.0, game.away)
+      and is_left_alone(start, before, key.0, game.home)
   }
 }

@@ -97,7 +97,7 @@ fn add_season(edit state: State, number: Int, season: Season) {
     and season.teams.size >= 2
     and season.teams.all_distinct(team => team)
   claim if (old state).is_valid() { state.is_valid() }
-  claim are_fresh(old state, state, season.teams)
+  claim are_fresh(old state, state, number, season.teams)
   claim (old state).seasons.row(number) is none
     and identical(state.seasons.row(number), some(season))
   claim state.seasons.differs_only_at((old state).seasons, number)
@@ -163,11 +163,11 @@ fn add_night(edit games: Games, number: Int, night: Night, teams: [Text]) {
 
 fn start_afresh(edit state: State, number: Int, teams: [Text]) {
   claim identical(state, State { ..old state, rosters: state.rosters, totals: state.totals })
-  claim are_fresh(old state, state, teams)
+  claim are_fresh(old state, state, number, teams)
 
   for done, team in teams {
     invariant identical(state, State { ..old state, rosters: state.rosters, totals: state.totals })
-    invariant are_fresh(old state, state, teams[..done])
+    invariant are_fresh(old state, state, number, teams[..done])
 
     state.edit_roster(team, roster => roster.rest_fully())
     state.totals.insert((number, team), Totals {})

@@ -36,12 +36,20 @@ spec fn adds_nights(before: Games, after: Games, number: Int, teams: [Text], nig
     }
 }
 
-spec fn are_fresh(before: State, after: State, teams: [Text]) -> Bool {
-  every team: Text {
+// These teams are rested, and have empty totals for this season. Nobody else's have changed.
+spec fn are_fresh(before: State, after: State, season: Int, teams: [Text]) -> Bool {
+  (every team: Text {
     if teams.has(team) {
       state.is_fresh(before, after, team)
     } else {
       after.rosters.row(team) == before.rosters.row(team)
     }
-  }
+  })
+    and every key: (Int, Text) {
+      if key.0 == season and teams.has(key.1) {
+        after.totals.row(key) == Totals {}
+      } else {
+        after.totals.row(key) == before.totals.row(key)
+      }
+    }
 }

@@ -143,6 +143,7 @@ pub State is saved_state.Stored {
       proved require if before.is_valid() { in_order }
       proved require if before.is_valid() { nights_match }
       proved require if before.is_valid() { carries_fatigue(before, after) }
+      proved require if before.is_valid() { keeps_totals(before, after) }
     }
   }
 }

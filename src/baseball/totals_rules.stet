@@ -29,6 +29,8 @@ pub type PitchingStat =
 
 // Whether these are the totals from `before`, and just what the scorebook credits to the club.
 pub spec fn Totals.adds_game(self, before: Totals, book: Scorebook, club: Club) -> Bool {
+  opaque
+
   starters = if club is :away { book.away_starters } else { book.home_starters }
   (every number: BatterNumber {
     every stat: BattingStat {
