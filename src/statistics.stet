@@ -4,9 +4,10 @@ import format { Flat }
 import json { Json }
 import server/http { Request, SignedIn }
 import server/verbs { Verbs }
+import ./baseball/scorebook { one_if }
 import ./baseball/totals { Average, Batting, Pitching, RunAverage }
 import ./games { TeamLabel }
-import ./state { database, State }
+import ./state { database, Game, State }
 import ./baseball/standings { GamesBehind, Record }
 
 pub fn add_routes(edit router: http.Router<Text>) {
@@ -78,13 +79,71 @@ fn show_standings(_: SignedIn<Text>, request: Request, season: Int) -> Standings
 }
 
 fn records(state: State, season: Int) -> Map<Text, Record> {
+  claim succeeds == (state.seasons.row(season) is not none)
+  claim if succeeds and state.seasons.row(season) is some(found) {
+    every id: Text { result.has(id) == found.teams.has(id) }
+  }
+
+  claim if succeeds {
+    are_records_of(state.games.all().under(season).values(), result)
+  }
+
+  teams = error.found(state.seasons.get(season)).teams
+  tally(teams, state.games.all().under(season).values())
+}
+
+fn tally(teams: [Text], played: [Game]) -> Map<Text, Record> {
+  claim every id: Text { result.has(id) == teams.has(id) }
+  claim are_records_of(played, result)
+
   var by_team = Map<Text, Record>()
-  for id in error.found(state.seasons.get(season)).teams { by_team[id] = Record {} }
-  for game in state.games.all().under(season).values() {
+  for done, id in teams {
+    invariant every team: Text { by_team.has(team) == teams[..done].has(team) }
+    invariant every _, record in by_team { record == Record {} }
+
+    by_team[id] = Record {}
+  }
+
+  for done, game in played {
+    invariant every team: Text { by_team.has(team) == teams.has(team) }
+    invariant are_records_of(played[..done], by_team)
+
     score = game.score else continue
     by_team[game.away].add_game(score.away, score.home)
     by_team[game.home].add_game(score.home, score.away)
   }
 
   by_team
+}
+
+// Whether each team's record is that of these games.
+spec fn are_records_of(played: [Game], by_team: Map<Text, Record>) -> Bool {
+  every id, record in by_team {
+    record.wins == played.sum(game => wins_in(game, id))
+      and record.losses == played.sum(game => losses_in(game, id))
+      and record.runs_for == played.sum(game => runs_for(game, id))
+      and record.runs_against == played.sum(game => runs_against(game, id))
+  }
+}
+
+spec fn wins_in(game: Game, id: Text) -> Int {
+  score = game.score else return 0
+  one_if(id == game.away and score.away > score.home)
+    + one_if(id == game.home and score.home > score.away)
+}
+
+spec fn losses_in(game: Game, id: Text) -> Int {
+  score = game.score else return 0
+  one_if(id == game.away and score.away < score.home)
+    + one_if(id == game.home and score.home < score.away)
+}
+
+spec fn runs_for(game: Game, id: Text) -> Int {
+  score = game.score else return 0
+  (if id == game.away { score.away } else { 0 }) + if id == game.home { score.home } else { 0 }
+}
+
+spec fn runs_against(game: Game, id: Text) -> Int {
+  score = game.score else return 0
+  (if id == game.away { score.home } else { 0 }) + if id == game.home { score.away } else { 0 }
 }
