@@ -5,7 +5,7 @@ import error
 import random { Rng }
 import server/http { Request, Response, Staff }
 import server/jobs
-import server/private_rows
+import server/private_rows { Private }
 import server/saved_state { Tx }
 import server/verbs { Verbs }
 import ./baseball/game { Entrant }
@@ -131,6 +131,13 @@ fn play_game(edit state: State, edit rng: Rng, key: GameKey) {
     plays_in(old state, key, team) or is_left_alone(old state, state, key.0, team)
   }
 
+  // Each team plays by its own plan.
+  claim before game.play(_, visitors, hosts) {
+    (old state).games.row(key) is some(fixture)
+      and (old state).plans.row(fixture.away) == Private(fixture.away, visitors.plan)
+      and (old state).plans.row(fixture.home) == Private(fixture.home, hosts.plan)
+  }
+
   Game { away, home, .. } = state.games.get(key) else panic("the game is on the schedule")
   played = game.play(edit rng, entrant(state, away), entrant(state, home))
   state.rosters.put(away, played.away)
@@ -152,6 +159,8 @@ fn add_to_totals(edit state: State, season: Int, team_id: Str, book: Scorebook, 
 }
 
 fn entrant(state: State, team_id: Str) -> Entrant {
+  claim state.plans.row(team_id) == Private(team_id, result.plan)
+
   stored = state.plans.get(team_id) else panic("every team has a plan")
   plan = stored.read(private_rows.read_as(team_id)) else panic("a plan belongs to its team")
   Entrant { roster: state.roster(team_id), plan }

@@ -40,6 +40,12 @@ pub fn play(edit rng: Rng, visitors: Entrant, hosts: Entrant) -> Played {
   claim never uses Side.substitute except [play_turn]
   claim every half in result.book.halves { is_accounted_for(half) }
   claim result.book.keeps_rules()
+  claim result.book.away_starters.batting_order == visitors.plan.lineup.batting_order
+  claim result.book.home_starters.batting_order == hosts.plan.lineup.batting_order
+  claim before play_half(_, _, batting, fielding, _) {
+    batting.is_run_by(visitors, hosts) and fielding.is_run_by(visitors, hosts)
+  }
+
   claim scorebook.is_tired_by(result.book.halves, :away, visitors.roster, result.away)
   claim scorebook.is_tired_by(result.book.halves, :home, hosts.roster, result.home)
 
@@ -47,6 +53,11 @@ pub fn play(edit rng: Rng, visitors: Entrant, hosts: Entrant) -> Played {
   var halves = List<Half>(), inning = 1
   while inning <= regulation_innings or away.runs == home.runs {
     invariant away.club is :away and home.club is :home
+    invariant away.is_run_by(visitors, hosts) and home.is_run_by(visitors, hosts)
+    invariant away.starters.batting_order == visitors.plan.lineup.batting_order
+    invariant home.starters.batting_order == hosts.plan.lineup.batting_order
+    invariant scorebook.ends_by_three_outs(halves)
+    invariant (every half in halves { half.outs == 3 }) or (inning > 9 and home.runs > away.runs)
     invariant away.is_recorded_in(halves) and home.is_recorded_in(halves)
     invariant scorebook.is_tired_by(halves, :away, visitors.roster, away.side.roster)
     invariant scorebook.is_tired_by(halves, :home, hosts.roster, home.side.roster)
@@ -91,7 +102,8 @@ fn play_half(
   claim fielding.is_after(old fielding, result.events, batting.club, earlier)
   claim batting.is_tired_by(old batting, result.events, true)
   claim fielding.is_tired_by(old fielding, result.events, false)
-  claim result.batting == batting.club
+  claim result.batting == batting.club and result.inning == inning
+  claim before play_turn(_, turn_inning, _, _, _) { turn_inning == inning }
   claim is_accounted_for(result) and result.accounts_for_everyone()
   claim batting.runs == old batting.runs + result.runs and fielding.runs == old fielding.runs
   claim result.batters == result.events.count(event => event is :play(_))

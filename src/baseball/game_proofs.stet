@@ -13,6 +13,10 @@ spec fn Dugout.is_recorded_in(self, halves: [Half]) -> Bool {
   @matches(events_of(halves)) and scorebook.names_active_players(halves, @club, @starters)
 }
 
+spec fn Dugout.is_run_by(self, visitors: Entrant, hosts: Entrant) -> Bool {
+  @instructions == if @club is :away { visitors.plan.instructions } else { hosts.plan.instructions }
+}
+
 spec fn Dugout.is_same_team(self, before: Dugout) -> Bool {
   @club == before.club and @starters == before.starters and @instructions == before.instructions
 }

@@ -13,7 +13,19 @@ pub spec fn Scorebook.keeps_rules(self) -> Bool {
   names_active_players(@halves, :away, @away_starters)
     and names_active_players(@halves, :home, @home_starters)
     and (every half in @halves { half.accounts_for_everyone() })
+    and ends_by_three_outs(@halves)
     and runs_by(@halves, :away) != runs_by(@halves, :home)
+}
+
+// Each half has three outs, unless it's the one in which the home team wins the game.
+pub spec fn ends_by_three_outs(halves: [Half]) -> Bool {
+  every index, half in halves {
+    half.outs == 3
+      or (index == halves.size - 1
+        and half.batting is :home
+        and half.inning >= 9
+        and runs_by(halves, :home) > runs_by(halves, :away))
+  }
 }
 
 // Every line names only players of this club who are in the game by then, and every substitute is
