@@ -160,3 +160,33 @@ test "whatever fails as the commissioner races the clock, the night is played ex
     if early.end is :status(200) { expect early.body == night.body }
   })
 }
+
+test "whatever fails on a night of two games, each is counted once and each team rests once" {
+  set_time_limit(5m)
+  with_server(() => {
+    boss = commissioner()
+    teams = ["ann", "bo", "cy", "di"].map(name => new_manager(boss, name, name).team)
+    expect boss.post("/seasons", `{"rounds":1}`).status() == 201
+    evening = teams.map(team => roster_at(boss, team))
+    simulate(() => {
+      move_clock(17h)
+      wait(3s)
+    })
+
+    expect becomes_true(5m, () => nights_played(boss) > 0)
+    wait(5s)
+    expect nights_played(boss) == 1
+    for (number, club) in [(1, Club.away), (1, :home), (2, :away), (2, :home)] {
+      played = boss.get("/seasons/1/nights/1/games/{number}")
+      book = json.decode<Scorebook>(played.json_at("scorebook"))
+      id = played.text_at("{club.name}.id")
+      at = teams.find_where(it => it.ends_with(id)) else panic("it's one of the four")
+      expect roster_at(boss, teams[at]) == morning_after(evening[at], book, club)
+
+      totals = boss.get("/seasons/1/totals?team={id}")
+      trips =
+        List.filled_by(13, i => i).sum(i => totals.int_at("teams.0.batters.{i}.plate_appearances"))
+      expect trips == book.halves.sum(half => if half.batting == club { half.batters } else { 0 })
+    }
+  })
+}

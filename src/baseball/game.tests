@@ -2,6 +2,8 @@ import ./instructions { Action, Conditions, Range }
 import ./plan { Lineup }
 import ./players { BatterNumber, Hand, PitcherNumber }
 import ./samples { fresh_roster }
+import ./play_by_play { Cast }
+import ./totals { Totals }
 import ./umpire
 
 // Plays a game on each of `nights` nights between two teams that keep the standard plan.
@@ -119,4 +121,88 @@ test "instructions that aren't used leave no trace in the game" (seed: u64) {
   other_hosts = with_others_unused(edit rng, hosts, played.book, :home)
   expect play(edit same_dice, other_visitors, other_hosts) == played
   expect same_dice.below(1 << 60) == dice.below(1 << 60)
+}
+
+fn any_game(seed: u64) -> Played {
+  var rng = random.new(seed)
+  visitors = any_entrant(edit rng)
+  hosts = any_entrant(edit rng)
+  play(edit rng, visitors, hosts)
+}
+
+// Reads back from a run to the play that put its runner on, through any pinch runners.
+fn pitcher_who_let_on(scorer: Int, events: [Event]) -> Int {
+  var runner = scorer
+  for event in events.reversed() {
+    match event {
+      :play(earlier) => if earlier.batter == runner { return earlier.pitcher }
+      :substitution(made) => if made.action is :pinch_run and made.entering == runner {
+        runner = made.leaving
+      }
+    }
+  }
+
+  panic("a runner scored who never batted")
+}
+
+test "each run is charged to the pitcher who let its runner on" (seed: u64) {
+  book = any_game(seed).book
+  for club in Club.all {
+    var charged = List<Int>(), counted = Totals {}
+    for half in book.halves.filter(it => it.batting != club) {
+      for index, event in half.events {
+        :play(made) = event else continue
+        for scorer in made.scored {
+          charged.push(pitcher_who_let_on(scorer, half.events[..index + 1]))
+        }
+      }
+    }
+
+    counted.add_game(book, club)
+    for number in 14..=22 {
+      expect counted.pitcher(number).runs == charged.count(it => it == number)
+    }
+  }
+}
+
+test "the play-by-play names the scorebook's players, line for line, and has its score" (
+  seed: u64,
+) {
+  Played { book, away, home } = any_game(seed)
+  story = play_by_play.tell(
+    book,
+    Cast { name: "Owls", roster: away },
+    Cast { name: "Moles", roster: home },
+  )
+  expect story.contains("Final: Owls {book.runs(:away)}, Moles {book.runs(:home)}.")
+  expect story.contains("walk-off") == book.halves.any(half => half.outs < 3)
+
+  // The story has a paragraph for the starters, and then one for each half, under a heading.
+  paragraphs = story.split_text("\n\n").list()
+  expect paragraphs.size == book.halves.size + 2
+  for at, half in book.halves {
+    lines = paragraphs[at + 1].lines()
+    expect lines.size == half.events.size + if half.outs < 3 { 3 } else { 2 }
+    for index, event in half.events {
+      line = lines[index + 1]
+      match event {
+        :play(made) => {
+          roster = if half.batting is :away { away } else { home }
+          expect line.starts_with("  {roster.name_of(made.batter)} ")
+          for number in 1..=22 {
+            took_part =
+              number == made.batter or (made.scored + made.put_out).any(it => it == number)
+            expect line.contains(roster.name_of(number)) == took_part
+          }
+        }
+        :substitution(made) => {
+          (team, roster) = if made.club is :away { ("Owls", away) } else { ("Moles", home) }
+          expect line.starts_with("  * {team}: {roster.name_of(made.entering)} ")
+          expect line.ends_with(
+            " {roster.name_of(made.leaving)}, by instruction {made.instruction}."
+          )
+        }
+      }
+    }
+  }
 }
