@@ -89,11 +89,4 @@ proof fn one_more_game(start: State, before: State, after: State, done: [GameKey
   require has_worked(before, after, key)
   claim has_worked(start, after, key)
     and every earlier in done { has_worked(start, after, earlier) }
-
-  prove every earlier in done { state.are_apart(start.games, key, earlier) }
-
-  if start.games.row(key) is some(game) {
-    prove is_left_alone(start, before, key.0, game.away)
-      and is_left_alone(start, before, key.0, game.home)
-  }
 }

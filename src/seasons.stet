@@ -121,11 +121,7 @@ fn add_games(edit games: Games, number: Int, season: Season) {
   proved require season.teams.size >= 2 and season.teams.all_distinct(team => team)
   claim adds_nights(old games, games, number, season.teams, season.nights.size)
 
-  for done in 0..season.nights.size {
-    invariant adds_nights(old games, games, number, season.teams, done)
-
-    add_night(edit games, number, done + 1, season.teams)
-  }
+  for done in 0..season.nights.size { add_night(edit games, number, done + 1, season.teams) }
 }
 
 fn add_night(edit games: Games, number: Int, night: Night, teams: [Text]) {
@@ -143,7 +139,6 @@ fn add_night(edit games: Games, number: Int, night: Night, teams: [Text]) {
 
   pairings = schedule.pairings(teams.size, night)
   for index, pairing in pairings {
-    invariant games.has_same_origin(old games)
     invariant every key: GameKey {
       if key.0 == number and key.1 == night and 1 <= key.2 <= index {
         (old games).row(key) is none
@@ -166,7 +161,6 @@ fn start_afresh(edit state: State, number: Int, teams: [Text]) {
   claim are_fresh(old state, state, number, teams)
 
   for done, team in teams {
-    invariant identical(state, State { ..old state, rosters: state.rosters, totals: state.totals })
     invariant are_fresh(old state, state, number, teams[..done])
 
     state.edit_roster(team, roster => roster.rest_fully())

@@ -104,6 +104,8 @@ proof fn one_more_turn(
   third = if after.club == batting and turn.at_bat is not none { after } else { second }
   with_fielders = events + line_for(turn.in_field)
   with_batters = with_fielders + line_for(turn.at_bat)
+
+  // A turn has up to three lines, and the dugout changes only at its own substitution.
   if turn.in_field is some(made) {
     one_more_line(before, second, events, :substitution(made), batting, earlier)
   }

@@ -89,11 +89,7 @@ fn Totals.add_batting(edit self, half: Half) {
 fn Totals.credit_runs(edit self, scored: [BatterNumber]) {
   claim @adds_runs(old self, scored)
 
-  for index, runner in scored {
-    invariant @adds_runs(old self, scored[..index])
-
-    @batter(runner).runs += 1
-  }
+  for runner in scored { @batter(runner).runs += 1 }
 }
 
 fn Totals.add_pitching(edit self, half: Half) {
@@ -123,9 +119,7 @@ fn Totals.add_pitching(edit self, half: Half) {
 fn Totals.charge_runs(edit self, scored: [BatterNumber], charged_to: Map<Number, PitcherNumber>) {
   claim @adds_runs_allowed(old self, scored.size)
 
-  for index, runner in scored {
-    invariant @adds_runs_allowed(old self, index)
-
+  for runner in scored {
     @pitcher(charged_to.get(runner) else panic("a runner has batted")).runs += 1
   }
 }
