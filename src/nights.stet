@@ -45,6 +45,9 @@ fn play_early(caller: Staff<Text>, request: Request, season: Int, night: Night) 
 }
 
 fn play_next_night(edit state: State, edit tx: Tx, season_number: Int) {
+  claim state.seasons.row(season_number) is some(now)
+    and (old state).seasons.row(season_number) is some(was)
+    and now.nights_played == was.nights_played + 1
   claim if (old state).is_valid() { carries_fatigue(old state, state) }
   claim if (old state).is_valid() { keeps_totals(old state, state) }
 

@@ -36,16 +36,20 @@ fn Dugout.new(club: Club, entrant: Entrant) -> Dugout {
 }
 
 pub fn play(edit rng: Rng, visitors: Entrant, hosts: Entrant) -> Played {
+  // The scorebook never brings back a player who was replaced, and accounts for every batter.
+  claim result.book.keeps_rules()
+  claim every half in result.book.halves { is_accounted_for(half) }
+
+  // Each team follows its own plan, and `play_turn` asks its instructions before every batter.
   claim never uses play_batter except [play_turn]
   claim never uses Side.substitute except [play_turn]
-  claim every half in result.book.halves { is_accounted_for(half) }
-  claim result.book.keeps_rules()
   claim result.book.away_starters.batting_order == visitors.plan.lineup.batting_order
   claim result.book.home_starters.batting_order == hosts.plan.lineup.batting_order
   claim before play_half(_, _, batting, fielding, _) {
     batting.is_run_by(visitors, hosts) and fielding.is_run_by(visitors, hosts)
   }
 
+  // Each player is tired by just the work that the scorebook gives them.
   claim scorebook.is_tired_by(result.book.halves, :away, visitors.roster, result.away)
   claim scorebook.is_tired_by(result.book.halves, :home, hosts.roster, result.home)
 
@@ -88,6 +92,7 @@ spec fn is_accounted_for(half: Half) -> Bool {
   half.batters == half.outs + half.runs + half.left_on_base and half.outs <= 3
 }
 
+// `earlier` has the game's events before this half.
 fn play_half(
   edit rng: Rng,
   inning: Int,
@@ -190,6 +195,10 @@ fn play_turn(
   claim result.play.batter == batting.side.order[old batting.side.due_up]
   claim batting.side.due_up == (old batting.side.due_up + 1) % 9
   claim result.play.pitcher == fielding.side.on_mound and fielding.side.has_pitched
+
+  // Each team keeps its place in the half that it isn't playing.
+  claim batting.side.has_pitched == old batting.side.has_pitched
+  claim fielding.side.due_up == old fielding.side.due_up
 
   in_field =
     fielding.follow_instructions(situation(inning, half, fielding, batting, is_batting: false))
