@@ -5,6 +5,7 @@
   team before each batter. So a team can't pinch-hit and pinch-run before the same batter.
 - **May rivals read a team's lineup and instructions?** No, and nor may the commissioner, who may
   manage a team too. A game shows the lineup that played, and the number of each instruction used.
+  So "by instruction 5" tells rivals that four others come before it, though not what they say.
 - **What happens to nights that pass while the service is down?** They're played in order as soon
   as it's back, with a night's rest after each.
 - **Who counts as a coworker?** Anyone who can reach the service may sign up and read about the
@@ -15,9 +16,11 @@
 2. A player who was replaced never returns in the same game.
 3. In every inning, each batter is out, scored or left on base, and nobody bats after three outs.
 4. Tonight's work is still in my players' arms and legs tomorrow, less one night's rest.
-5. Each game is played once, and its result never changes, whatever happens to the server.
-6. The standings and the player totals agree with the play-by-play.
-7. Nobody but me reads or changes my team's lineup and instructions.
+5. Each game is played once, and its result never changes, whatever happens to the server. The games
+   with results are exactly those of the nights played.
+6. The scores, the standings and the player totals agree with the play-by-play.
+7. Nobody but me reads or changes my team's lineup and instructions. Those that a game didn't use
+   stay secret after it, and none pass to the team's next manager.
 
 ## Other rules that a user would notice
 - A server holds one league, with up to 64 teams and one season under way, of up to 366 nights.

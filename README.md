@@ -87,21 +87,50 @@ A pinch runner replaces the runner nearest to home who fits.
 
 ## What's proved, and what isn't
 
-Proved, for every input:
-- In each half inning, every trip to the plate ends as an out, a run or a runner left on base, and
-  the scorebook's counts add up. A half ends with exactly three outs, unless the home team has just
-  won. No run scores on the third out.
-- The instruction that's chosen is the first that applies and is legal, and one is chosen if any
-  is. What counts as applying and as legal is only tested, as is asking before each batter.
-- During a game, a replaced player is never again in the batting order or on the mound, and no
-  batter has two places in the order.
-- Tiring a player raises their fatigue unless it's at 100, and resting one lowers it as given above.
-  Tiring and resting the right players, and carrying that to the next night, are only tested.
-- A saved plan is opened only for the team's manager, or to play a game.
+**Proved of every game that finishes,** whatever the plans and the dice:
+- Before each batter, each team uses its own first instruction that applies and is legal, as those
+  words are given above, and one is used if any is. Nobody is replaced otherwise. The claims have
+  their own definitions of both words, in src/baseball/instruction_rules.stet.
+- The scorebook names only players who are in the game at that line, and each substitute is new to
+  it. So nobody bats, runs, pitches or comes in after the line that replaced them.
+- In each half inning of the scorebook, every player who bats is put out, scores or is left on base,
+  or hands their trip to a pinch runner who is. The half's counts are those of its plays.
+- Nobody bats after three outs, or while they're on base, and no run scores on the third out. A half
+  has exactly three outs, unless the home team wins the game in it. No game ends in a tie.
 
-Checked on every change to the data: a played game never changes, only the commissioner hands out
-teams, and while a team keeps its manager nobody else changes its plan.
+**Proved of every change to the data,** by any route or job, including those added later:
+- A game has a score just if it has a scorebook, and the score is the runs in that book. Every saved
+  scorebook keeps the last three rules above. Neither ever changes. (✓, apart from those three.)
+- A season goes forward one night at a time, and the games with scores are exactly those of the
+  nights played. Only the games of a night that's called off are dropped. (✓)
+- No team has two games on one night.
+- A night leaves each of the season's players with the fatigue that they had, plus the work in that
+  night's scorebook (up to 100), less exactly one rest. A team with the night off just rests. A new
+  season rests its teams fully, and nothing else changes a roster.
+- A team's totals start empty, and change only by adding what its scorebook for the night credits to
+  each player. For pitchers' runs that's the team's sum, and who is charged is only tested.
+- Only the commissioner hands out teams. While a team keeps its manager nobody else changes its
+  plan, and a new manager starts with the standard one. (✓)
 
-Only tested: the odds, base running, the schedule, the players named in the scorebook, its wording,
-the totals, the standings, and that each night is played once through crashes and races. An
-umpire in the tests, written apart from the game, rechecks every line of generated games.
+Those marked ✓ are also checked as each change is saved. All but the last are proved by showing that
+an empty league is consistent and that each change keeps it so. They assume that of data which an
+earlier version saved, and nothing reads it back to check.
+
+**Also proved:**
+- The wins, losses and runs for the standings are those of the season's saved scores.
+- A saved plan is opened only for the team's manager, or to play a night's game. What anyone else
+  gets by asking for a plan, even a refusal, doesn't depend on it. That trusts sign-in, and the
+  route to pass on the real caller.
+
+The proofs take the store's word for what it saves and finds. They don't show that a game ends, or
+that nothing panics. A panic saves nothing, and that night is tried again.
+
+**Only tested:**
+- The odds, how far runners advance, which pitcher starts, and that each pair of teams meets.
+- That a night is played on time, and once, through crashes and races.
+- Turning the saved data into replies: the play-by-play's wording, the averages, and the places and
+  games behind in the standings.
+- That a plan can't be detected before its game, and that afterward the game shows nothing of what
+  its unused instructions said. It does show the number of each one that was used.
+
+An umpire in the tests, written apart from the game, also rechecks every line of generated games.
