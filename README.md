@@ -99,8 +99,9 @@ A pinch runner replaces the runner nearest to home who fits.
   has exactly three outs, unless the home team wins the game in it. No game ends in a tie.
 
 **Proved of every change to the data,** by any route or job, including those added later:
-- A game has a score just if it has a scorebook, and the score is the runs in that book. Every saved
-  scorebook keeps the last three rules above. Neither ever changes. (✓, apart from those three.)
+- A game has a score just if it has a scorebook, and the score is the runs in that book. Neither
+  ever changes. (✓)
+- Every saved scorebook keeps the last three rules above.
 - A season goes forward one night at a time, and the games with scores are exactly those of the
   nights played. Only the games of a night that's called off are dropped. (✓)
 - No team has two games on one night.
