@@ -65,6 +65,17 @@ test "a plan that can't be played is refused, and the old one stands" {
   })
 }
 
+test "a range that the action could never meet is refused" {
+  with_server(() => {
+    Manager { client, team } = new_manager(commissioner(), "ann", "Owls")
+    statuses = [
+      `{"action":"pinch_run","bring_in":10,"when":{"runners":{"max":0}}}`,
+      `{"action":"replace_pitcher","bring_in":20,"when":{"fatigue":{"max":0}}}`,
+    ].map(it => client.put("{team}/instructions", listing(it)).status())
+    expect statuses == [400, 400]
+  })
+}
+
 test "a plan is for the team's manager, and doesn't pass to the next one" {
   with_server(() => {
     boss = commissioner()
