@@ -1,6 +1,10 @@
 import clock { FakeRandom }
+import random
 import tasks
 import server/scenarios { kill, start }
+import ./baseball/game { Entrant }
+import ./baseball/instructions { Instruction }
+import ./baseball/samples { fresh_roster }
 import ./main
 import ./scenes {
   League, Manager, commissioner, new_manager, sign_up, two_team_season, with_server,
@@ -74,6 +78,48 @@ test "a range that the action could never meet is refused" {
     ].map(it => client.put("{team}/instructions", listing(it)).status())
     expect statuses == [400, 400]
   })
+}
+
+// Whether some game uses this instruction. A second one sends in a runner who hasn't batted.
+fn is_ever_used(instruction: Instruction) -> Bool {
+  instructions: Instructions = [instruction, Instruction { action: :pinch_run, bring_in: 13 }]
+  hosts = Entrant { roster: fresh_roster(), plan: plan.standard() }
+  var rng = random.new(1), visitors = Entrant { ..hosts, plan: Plan { ..hosts.plan, instructions } }
+  for night in 0..300 {
+    fatigue = [0, 1, 100][night % 3]
+    for edit batter in visitors.roster.batters { batter.fatigue = fatigue }
+    for edit pitcher in visitors.roster.pitchers { pitcher.fatigue = fatigue }
+    events = game.play(edit rng, visitors, hosts).book.halves.flat_map(half => half.events)
+    if events.any(
+      it => it is :substitution(made) and made.club is :away and made.instruction == 1
+    ) {
+      return true
+    }
+  }
+
+  false
+}
+
+test "at the ends of each range, an instruction is accepted just if a game can use it" {
+  (action, bring_in) = each(("replace_pitcher", 20), ("pinch_hit", 10), ("pinch_run", 10))
+  (name, value) = each(
+    ("inning", 1),
+    ("inning", 10),
+    ("lead", -5),
+    ("lead", 5),
+    ("outs", 0),
+    ("outs", 2),
+    ("runners", 0),
+    ("runners", 1),
+    ("runners", 3),
+    ("fatigue", 0),
+    ("fatigue", 1),
+    ("fatigue", 100),
+  )
+  when = json.object().object(name, json.object().put("min", value).put("max", value))
+  sent = json.object().put("action", action).put("bring_in", bring_in).object("when", when).finish()
+  is_accepted = json.try_decode<NewInstructions>(listing(sent)) is not none
+  expect is_accepted == is_ever_used(json.decode<Instruction>(sent))
 }
 
 test "a plan is for the team's manager, and doesn't pass to the next one" {
