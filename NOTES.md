@@ -32,7 +32,9 @@
 - With an odd number of teams, one has each night off, and its players rest as usual.
 - A plan can be changed until the moment that its game is played.
 - An instruction is refused if it names the wrong kind of player, replaces a player with the same
-  one, or has a range that could never be met.
+  one, or has a range that its action could never meet, such as a pinch runner with nobody on base.
+  One that brings in a starter is accepted, since the lineup may change, and is passed over as
+  illegal.
 - Nobody is replaced without an instruction, however tired. A substitute can be replaced in turn.
 - Playing a night early doesn't move the later nights.
 - A roster shows the fatigue that its players will bring to the next night, after their rest.

@@ -4,7 +4,8 @@ import server/http { Request, Response, SignedIn }
 import server/private_rows { Private }
 import server/verbs { Verbs }
 import ./access
-import ./baseball/plan { Instructions, Lineup, Plan }
+import ./baseball/instructions { NewInstruction }
+import ./baseball/plan { Lineup, Plan }
 import ./state { database }
 
 pub fn add_routes(edit router: http.Router<Text>) {
@@ -25,7 +26,9 @@ fn set_lineup(caller: SignedIn<Text>, request: Request, id: Str, lineup: Lineup)
   })
 }
 
-data NewInstructions is Json { instructions: Instructions }
+type SentInstructions = List<NewInstruction> where it.size <= 100, "can't be more than 100"
+
+data NewInstructions is Json { instructions: SentInstructions }
 
 fn set_instructions(
   caller: SignedIn<Text>,

@@ -82,9 +82,10 @@ test "a range that the action could never meet is refused" {
 
 // Whether some game uses this instruction. A second one sends in a runner who hasn't batted.
 fn is_ever_used(instruction: Instruction) -> Bool {
-  instructions: Instructions = [instruction, Instruction { action: :pinch_run, bring_in: 13 }]
+  standing: plan.Instructions = [instruction, Instruction { action: :pinch_run, bring_in: 13 }]
   hosts = Entrant { roster: fresh_roster(), plan: plan.standard() }
-  var rng = random.new(1), visitors = Entrant { ..hosts, plan: Plan { ..hosts.plan, instructions } }
+  var rng = random.new(1)
+  var visitors = Entrant { ..hosts, plan: Plan { ..hosts.plan, instructions: standing } }
   for night in 0..300 {
     fatigue = [0, 1, 100][night % 3]
     for edit batter in visitors.roster.batters { batter.fatigue = fatigue }

@@ -49,6 +49,13 @@ pub data Instruction { action: Action, bring_in: Number, when: Conditions = Cond
 
 pub Instruction is Json
 
+// What a manager may send. A saved plan needn't pass these tests, and still has to load.
+pub type NewInstruction = Instruction
+  where it.action is not :pinch_run or (it.when.runners?.max else 1) >= 1,
+    "must allow for a runner on base, to pinch-run for",
+    it.action is not :replace_pitcher or (it.when.fatigue?.max else 1) >= 1,
+    "must allow for some fatigue, since a pitcher has to face a batter before leaving"
+
 // The game as one team sees it, just before a batter comes up. `lead` is negative if it's behind,
 // and `facing` is the hand of the other team's batter or pitcher.
 pub data Situation {
