@@ -69,6 +69,18 @@ test "a plan that can't be played is refused, and the old one stands" {
   })
 }
 
+test "the longest list of instructions is accepted, even if it's indented" {
+  range = `{"min":1,"max":9223372036854775807}`
+  ranges = ["inning", "lead", "outs", "runners", "fatigue"].map(name => "\"{name}\":{range}")
+  when = "\{{ranges.join(",")},\"facing\":\"right\",\"replacing\":14}"
+  longest = listing("\{\"action\":\"replace_pitcher\",\"bring_in\":22,\"when\":{when}}", times: 100)
+  body = json.pretty(longest).replace("  ", "    ").replace("\n", "\r\n")
+  with_server(() => {
+    Manager { client, team } = new_manager(commissioner(), "ann", "Owls")
+    expect client.put("{team}/instructions", body).status() == 200
+  })
+}
+
 test "a range that the action could never meet is refused" {
   with_server(() => {
     Manager { client, team } = new_manager(commissioner(), "ann", "Owls")
