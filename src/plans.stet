@@ -11,7 +11,11 @@ import ./state { database }
 pub fn add_routes(edit router: http.Router<Text>) {
   router.read("GET /teams/:id/plan", show)
   router.write("PUT /teams/:id/lineup", set_lineup)
-  router.write("PUT /teams/:id/instructions", set_instructions)
+
+  // The longest list takes about 85 KB when it's indented.
+  router.with(http.Options { max_body: 128 << 10 }, group => {
+    group.write("PUT /teams/:id/instructions", set_instructions)
+  })
 }
 
 fn show(caller: SignedIn<Text>, id: Str) -> Plan {
