@@ -19,6 +19,15 @@ test "the commissioner gives each coworker one team, with a name of its own" {
   })
 }
 
+test "a team's name can't be invisible, or another's with something invisible added" {
+  with_server(() => {
+    (boss, _, _) = (commissioner(), sign_up("ann"), sign_up("bo"))
+    expect add_team(boss, "Owls", "ann").status() == 201
+    expect add_team(boss, "Owls\u{200b}", "bo").status() == 409
+    expect add_team(boss, "\u{200b}", "bo").status() == 400
+  })
+}
+
 test "a coworker who signed up with an email address can be given a team" {
   with_server(() => {
     _ = sign_up("ann@example.com")
