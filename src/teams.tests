@@ -1,4 +1,5 @@
 import tasks
+import unicode
 import server/scenarios { anonymous, kill, start }
 import ./scenes { add_team, commissioner, sign_up, with_server }
 
@@ -25,6 +26,31 @@ test "a team's name can't be invisible, or another's with something invisible ad
     expect add_team(boss, "Owls", "ann").status() == 201
     expect add_team(boss, "Owls\u{200b}", "bo").status() == 409
     expect add_team(boss, "\u{200b}", "bo").status() == 400
+  })
+}
+
+test "only what a reader can see tells two teams apart" {
+  // The ends of each range that Unicode calls invisible, and a Braille cell with no dots.
+  ends = unicode.property_ranges("Default_Ignorable_Code_Point") else panic("that's a property")
+  unseen = (ends + [0x2800]).map(code => Char.of(u32(code)) else panic("that's a character"))
+  with_server(() => {
+    (boss, _, _) = (commissioner(), sign_up("ann"), sign_up("bo"))
+    expect add_team(boss, "Barn Owls", "ann").status() == 201
+    expect add_team(boss, "Barn  Owls", "bo").status() == 409
+    for c in unseen {
+      refusal = if c.is_unsafe_to_print() { 400 } else { 409 }
+      for name in ["{c} barn owls", "Ba{c}rn Owls", "Barn{c}Owls", "Barn Owls{c}"] {
+        expect add_team(boss, name, "bo").status() == refusal
+      }
+
+      expect add_team(boss, "{c} {c}", "bo").status() == 400
+    }
+
+    // The last two need their invisible characters.
+    for i, name in ["Barn Owl", "Bárn Owls", "⚾\u{fe0f}", "جغد\u{200c}ها"] {
+      _ = sign_up("fan{i}")
+      expect add_team(boss, name, "fan{i}").text_at("name") == name
+    }
   })
 }
 
