@@ -25,7 +25,8 @@
 ## Other rules that a user would notice
 - A server holds one league, with up to 64 teams and one season under way, of up to 366 nights.
 - A coworker manages one team at most, and may leave up to 100 instructions.
-- A team's name has 1 to 40 characters, and can't match another's, whatever the case.
+- A team's name has 1 to 40 characters, and can't be invisible or match another's, whatever the
+  case, the spaces and any invisible characters. Look-alike letters of other alphabets do differ.
 - Teams and accounts are never deleted. A team that changes hands goes back to the standard plan, so
   that the commissioner can't read a plan by taking its team.
 - A team that's added during a season first plays in the next. Everyone begins a season rested.

@@ -23,13 +23,28 @@ fn is_team_name(name: Str) -> Bool {
     and not name.chars.any(c => c.is_unsafe_to_print() or (c.is_space() and c != ' '))
 }
 
+// What tells a name from others: the characters that can be seen, whatever their case.
+pub fn visible_part(name: Str) -> Text {
+  blank_braille = '\u{2800}'
+  var seen = ""
+  for c in name.chars {
+    if not (c.is_space() or unicode.is_default_ignorable(c) or c == blank_braille) {
+      seen.push_char(c)
+    }
+  }
+
+  unicode.name_key(seen)
+}
+
 // `manager` is a member's id.
 pub data Team { name: TeamName, manager: Text }
 pub data TeamIndexes { name: store.Index<Text>, manager: store.Index<Text> }
 
 pub TeamIndexes is store.Indexes<Text, Team> {
   fn add_keys(edit self, _id: Text, team: Team) {
-    @name.add_unique(unicode.name_key(team.name))
+    // A unique key would stop a league that has saved two such names from starting. `State.rules`
+    // keeps new ones apart.
+    @name.add(visible_part(team.name))
     @manager.add_unique(team.manager)
   }
 }
@@ -99,6 +114,13 @@ pub State is saved_state.Stored {
     by_commissioner = teams.all_changes(before.teams, (_, _, _) => tx.role >= commissioner_role)
     kept_teams = tx.keeps_rule("only the commissioner hands out teams", by_commissioner)
     proved require kept_teams
+
+    names_differ = teams.all_new_values(
+      before.teams,
+      team => visible_part(team.name),
+      name => not name.is_empty() and teams.count_by(it => it.name, name) == 1,
+    )
+    tx.guard_rule("a team's new name can be seen, and told from the others", names_differ)
 
     by_manager = plans.all_changes(before.plans, (id, _, _) => {
       manager = before.teams.get(id)?.manager

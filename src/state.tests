@@ -92,6 +92,29 @@ test "a new manager starts with the standard plan, and never the old manager's" 
   })
 }
 
+fn add_team(edit state: State, name: TeamName) {
+  state.teams.insert("newts", Team { name, manager: "cy" })
+  state.plans.insert("newts", Private("newts", plan.standard()))
+}
+
+test "a team's new name can be seen, and told from the others" {
+  expect is_allowed("commissioner", state => add_team(edit state, "Newts"))
+  name = each("Owls", "OWLS", "Owls\u{200b}", "\u{200b}")
+  expect broken_rule("commissioner", state => add_team(edit state, name))
+    == "a team's new name can be seen, and told from the others"
+}
+
+test "a team that was saved with a name like another's can still change hands" {
+  var before = State {}
+  before.teams.insert("owls", Team { name: "Owls", manager: "ann" })
+  add_team(edit before, "Owls\u{200b}")
+  var after = copy before
+  var tx = saved_state.fake_tx("commissioner", Moment.epoch(), commissioner_role)
+  hand_to_bo(edit after)
+  saved_state.run_rules(before, after, edit tx)
+  expect tx.broken_rule is none
+}
+
 test "while a team keeps its manager, nobody else changes its plan" {
   bare = Private("owls", Plan { ..plan.standard(), instructions: [] })
   expect is_allowed("ann", state => state.plans.put("owls", bare))

@@ -10,7 +10,7 @@ import server/verbs { Verbs }
 import ./baseball/draft
 import ./baseball/plan
 import ./baseball/players { Roster }
-import ./state { database, max_teams, State, Team, TeamName }
+import ./state { database, max_teams, State, Team, TeamName, visible_part }
 
 pub fn add_routes(edit router: http.Router<Text>) {
   router.read("GET /teams", list)
@@ -19,8 +19,10 @@ pub fn add_routes(edit router: http.Router<Text>) {
   router.write("PUT /teams/:id/manager", hand_over)
 }
 
+type NewName = TeamName where not visible_part(it).is_empty(), "can't be invisible"
+
 // In requests and replies, `manager` is a member's name.
-data NewTeam is Json { name: TeamName, manager: Text }
+data NewTeam is Json { name: NewName, manager: Text }
 data TeamReply is Json { id: Text, name: Text, manager: Text, roster: Roster? }
 data TeamsReply is Json { teams: List<TeamReply> }
 
@@ -51,7 +53,7 @@ fn create(caller: Staff<Text>, request: Request, new: NewTeam) -> Response {
     id = tx.new_id()
     manager = manager_for(state, tx, id, new.manager)
     team = Team { name: new.name, manager: manager.id }
-    if state.teams.has_conflict(id, team) {
+    if state.teams.count_by(it => it.name, visible_part(team.name)) > 0 {
       fail error.conflict("Another team has that name.", code: "name_taken")
     }
 
