@@ -22,6 +22,7 @@ import ./teams
 
 // A saved plan is only opened for its team's manager, or to play a game as part of a night.
 claim never uses private_rows.read_as except [access.managed_plan, nights.entrant]
+claim never uses private_rows.Private.read_for_index
 claim never uses nights.entrant except [nights.play_game]
 claim never uses nights.play_game except [nights.play_next_night]
 
