@@ -88,6 +88,9 @@ A pinch runner replaces the runner nearest to home who fits.
 ## What's proved, and what isn't
 
 **Proved of every game that finishes,** whatever the plans and the dice:
+- The teams take turns to bat, visitors first, into the ninth inning at least.
+- Each play's odds are worked out from the batter and the pitcher whom it names, as tired as they
+  are by then.
 - Before each batter, each team uses its own first instruction that applies and is legal, as those
   words are given above, and one is used if any is. Nobody is replaced otherwise. The claims have
   their own definitions of both words, in src/baseball/instruction_rules.stet.
@@ -104,7 +107,7 @@ A pinch runner replaces the runner nearest to home who fits.
 - Every saved scorebook keeps the last three rules above.
 - A season goes forward one night at a time, and the games with scores are exactly those of the
   nights played. Only the games of a night that's called off are dropped. (✓)
-- No team has two games on one night.
+- Only one season is under way, and no team has two games on one of its nights.
 - A night leaves each of the season's players with the fatigue that they had, plus the work in that
   night's scorebook (up to 100), less exactly one rest. A team with the night off just rests. A new
   season rests its teams fully, and nothing else changes a roster.

@@ -96,6 +96,11 @@ fn add_season(edit state: State, number: Int, season: Season) {
   proved require season.nights_played == 0
     and season.teams.size >= 2
     and season.teams.all_distinct(team => team)
+  proved require number == state.seasons.count_in(:all) + 1
+  proved require if state.seasons.row(number - 1) is some(last) {
+    last.nights_played >= last.nights.size
+  }
+
   claim if (old state).is_valid() { state.is_valid() }
   claim are_fresh(old state, state, number, season.teams)
   claim (old state).seasons.row(number) is none

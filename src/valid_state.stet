@@ -6,6 +6,7 @@ pub spec fn State.is_valid(self) -> Bool {
   (every number: Int {
     if @seasons.row(number) is some(season) { @has_schedule(number, season) }
   })
+    and (every number: Int { @is_in_sequence(number) })
     and (every key: GameKey { @has_one_result(key) })
     and (every key: GameKey { @is_in_season(key) })
     and every key: GameKey {
@@ -19,6 +20,13 @@ pub spec fn State.has_schedule(self, number: Int, season: Season) -> Bool {
   season.teams.all_distinct(team => team)
     and season.nights_played <= season.nights.size
     and every night in 1..=season.nights.size { @games.row((number, night, 1)) is not none }
+}
+
+// Only the latest season can be under way, so no team plays or rests for two at once.
+pub spec fn State.is_in_sequence(self, number: Int) -> Bool {
+  season = @seasons.row(number) else return true
+  latest = @seasons.count_in(:all)
+  number == latest or (number < latest and season.nights_played == season.nights.size)
 }
 
 // A game has a score just if it has a scorebook, and then the score is the runs in that book.

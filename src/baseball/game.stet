@@ -40,6 +40,9 @@ pub fn play(edit rng: Rng, visitors: Entrant, hosts: Entrant) -> Played {
   claim result.book.keeps_rules()
   claim every half in result.book.halves { is_accounted_for(half) }
 
+  // The teams take turns, for nine innings or more.
+  claim take_turns(result.book.halves) and result.book.halves.size >= 17
+
   // Each team follows its own plan, and `play_turn` asks its instructions before every batter.
   claim never uses play_batter except [play_turn]
   claim never uses Side.substitute except [play_turn]
@@ -60,6 +63,9 @@ pub fn play(edit rng: Rng, visitors: Entrant, hosts: Entrant) -> Played {
     invariant away.is_run_by(visitors, hosts) and home.is_run_by(visitors, hosts)
     invariant away.starters.batting_order == visitors.plan.lineup.batting_order
     invariant home.starters.batting_order == hosts.plan.lineup.batting_order
+    invariant take_turns(halves)
+    invariant halves.size == 2 * (inning - 1)
+      or (halves.size >= 17 and inning > 9 and home.runs > away.runs)
     invariant scorebook.ends_by_three_outs(halves)
     invariant (every half in halves { half.outs == 3 }) or (inning > 9 and home.runs > away.runs)
     invariant away.is_recorded_in(halves) and home.is_recorded_in(halves)
@@ -86,6 +92,12 @@ pub fn play(edit rng: Rng, visitors: Entrant, hosts: Entrant) -> Played {
 // From the ninth inning on, the home team has won as soon as it leads in its own half.
 fn has_won(inning: Int, batting: Dugout, fielding: Dugout) -> Bool {
   inning >= regulation_innings and batting.club is :home and batting.runs > fielding.runs
+}
+
+spec fn take_turns(halves: [Half]) -> Bool {
+  every index, half in halves {
+    half.inning == index / 2 + 1 and (half.batting is :away) == (index % 2 == 0)
+  }
 }
 
 spec fn is_accounted_for(half: Half) -> Bool {
@@ -318,6 +330,13 @@ fn play_batter(
   claim result.pitcher == fielding.side.on_mound and fielding.side.has_pitched
   claim batting.runs == old batting.runs + result.scored.size and fielding.runs == old fielding.runs
   claim fielding.side.pitcher().hand == (old fielding).side.pitcher().hand
+
+  // The odds come from the two players whom the play names, as tired as they are by now.
+  claim before duel.play(_, batter, pitcher, _) {
+    (at_bat, in_field) = (old batting.side, old fielding.side)
+    batter == at_bat.roster.batters[at_bat.order[at_bat.due_up] - 1]
+      and pitcher == in_field.roster.pitchers[in_field.on_mound - 14]
+  }
 
   lead_runner = half.bases.runners().first().map(slot => copy batting.side.batter_in(slot))
   duel.Duel { swing, pitches } =

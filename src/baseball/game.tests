@@ -40,6 +40,29 @@ test "fatigue turns the rotation" {
   expect series(4).map(book => book.home_starters.pitcher) == [14, 15, 16, 17]
 }
 
+test "a team that arrives exhausted usually loses to the same team rested" {
+  rested = Entrant { roster: fresh_roster(), plan: plan.standard() }
+  var tired = copy rested, rng = random.new(7), wins = 0
+  if each(true, false) {
+    for edit batter in tired.roster.batters { batter.fatigue = 100 }
+  } else {
+    for edit pitcher in tired.roster.pitchers { pitcher.fatigue = 100 }
+  }
+
+  club = each(Club.all)
+  for _ in 0..100 {
+    played = if club is :away {
+      play(edit rng, tired, rested)
+    } else {
+      play(edit rng, rested, tired)
+    }
+
+    if played.book.runs(club) > played.book.runs(club.other()) { wins += 1 }
+  }
+
+  expect wins < 30
+}
+
 // Most ranges are left out, or few instructions would ever apply.
 fn any_range(edit rng: Rng, low: Int, high: Int) -> Range? {
   if rng.below(3) > 0 { return none }
