@@ -5,8 +5,9 @@ import server/scenarios
 import server/two_worlds
 import ./scenes { commissioner, log_in, new_manager, two_team_season, with_server }
 
-const lineup = `{"batting_order":[9,8,7,6,5,4,3,2,1],"rotation":[15,16]}`
-const pinch_hit = `{"instructions":[{"action":"pinch_hit","bring_in":13,"when":{"replacing":9}}]}`
+// This leaves out number 1, which the access test would swap for a pitcher's.
+const lineup = `{"batting_order":[13,12,11,10,9,8,7,6,5],"rotation":[15,16]}`
+const pinch_hit = `{"instructions":[{"action":"pinch_hit","bring_in":4,"when":{"replacing":9}}]}`
 
 // A season of one night has been played, so every route has something to show.
 fn with_league(scene: fn()) {

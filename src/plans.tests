@@ -174,7 +174,7 @@ const unused_runners = `
   `
 
 // Plays a night with the same dice each time, and returns what others can then read about it. The
-// teams' ids come from the clock, so they're left out.
+// teams' ids and the night's time come from the clock, so they're left out.
 fn told_after(anns_lineup: Str, instructions: Str) -> List<Text> {
   var told = List<Text>()
   with Random = FakeRandom {} {
@@ -182,7 +182,8 @@ fn told_after(anns_lineup: Str, instructions: Str) -> List<Text> {
       League { boss, ann, bo } = two_team_season(1)
       expect ann.client.put("{ann.team}/lineup", anns_lineup).status() == 200
       expect ann.client.put("{ann.team}/instructions", instructions).status() == 200
-      expect boss.post("/seasons/1/nights/1/play", "").status() == 200
+      night = boss.post("/seasons/1/nights/1/play", "")
+      expect night.status() == 200
 
       game = "/seasons/1/nights/1/games/1"
       expect boss.get("{game}/play-by-play").contains("by instruction 2.")
@@ -190,13 +191,18 @@ fn told_after(anns_lineup: Str, instructions: Str) -> List<Text> {
       for path in [
         game,
         "{game}/play-by-play",
+        "/teams",
+        "/seasons",
+        "/seasons/1",
+        "/seasons/1/nights/1",
         "/seasons/1/totals",
         "/seasons/1/standings",
         ann.team,
         "{ann.team}/plan",
       ] {
         for outsider in [boss, bo.client] {
-          told.push(outsider.get(path).body.replace(owls, "owls").replace(moles, "moles"))
+          body = outsider.get(path).body.replace(night.text_at("at"), "tonight")
+          told.push(body.replace(owls, "owls").replace(moles, "moles"))
         }
       }
     })
