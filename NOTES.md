@@ -6,10 +6,16 @@
 - **May rivals read a team's lineup and instructions?** No, and nor may the commissioner, who may
   manage a team too. A game shows the lineup that played, and the number of each instruction used.
   So "by instruction 5" tells rivals that four others come before it, though not what they say.
+  The alternative is to show that number only to the manager who wrote the instruction.
+- **May the commissioner wipe a rival's plan?** They can, by handing the team to someone and back,
+  and its manager isn't told. The alternative is to keep each manager's plan for their return.
+- **Do all the runs on a walk-off count?** Yes, so a double can win by three, which shows in the
+  totals and the standings' run difference. In real baseball that's so only for a home run.
 - **What happens to nights that pass while the service is down?** They're played in order as soon
   as it's back, with a night's rest after each.
 - **Who counts as a coworker?** Anyone who can reach the service may sign up and read about the
-  league. Only the commissioner hands out teams.
+  league. Only the commissioner hands out teams. Nobody can change a password or close an account,
+  so the cure for a lost password is to hand the team to a new account.
 
 ## Rules that must always hold
 1. The first of my standing instructions that applies and is legal is the one used.
@@ -19,8 +25,8 @@
 5. Each game is played once, and its result never changes, whatever happens to the server. The games
    with results are exactly those of the nights played.
 6. The scores, the standings and the player totals agree with the play-by-play.
-7. Nobody but me reads or changes my team's lineup and instructions. Those that a game didn't use
-   stay secret after it, and none pass to the team's next manager.
+7. Nobody but me reads my lineup and instructions, or changes them while the team is mine. What the
+   unused ones say stays secret after a game, and none pass to the team's next manager.
 
 ## Other rules that a user would notice
 - A server holds one league, with up to 64 teams and one season under way, of up to 366 nights.
@@ -40,7 +46,7 @@
 - Playing a night early doesn't move the later nights.
 - A roster shows the fatigue that its players will bring to the next night, after their rest.
 - A game has nine innings, and as many more as it takes to break a tie. The home team stops batting
-  once it leads in the ninth or later, and every run on the winning play counts.
+  once it leads in the ninth or later.
 - There are no fielding positions, errors, bunts or steals, and pitchers don't bat.
 - A pinch runner takes over the batter's trip, and is credited with the run.
 - A run is charged to the pitcher who let the runner on. None is batted in by a double play.

@@ -11,6 +11,8 @@ totals and standings to read.
     COMMISSIONER_NAME=kenesaw COMMISSIONER_PASSWORD='a long password' tmp/main
 
 It listens on `HOST` and `PORT` (127.0.0.1:8080), and keeps its data in the folder `DATA` (data).
+Every season also stays in memory, at about 160 MB for the longest season of the largest league.
+
 In another shell, this sets up a league and plays its first night without waiting for dark:
 
 ```sh
@@ -65,10 +67,11 @@ Batters wear 1 to 13, and are rated from 1 to 9 for contact, power, eye and spee
 to 22, and are rated for stuff, control and stamina. A batter does better against a pitcher of the
 other hand. Every team has the same total talent, and starts with a plan that can run by itself.
 
-**Fatigue** runs from 0 to 100. A pitcher gains 5 ÷ stamina a pitch, fades once past 40, and
-recovers 20 a night. A batter gains 2 for each trip to the plate, loses a point of each rating for
-every 20, and recovers a quarter each night. The best-rested pitcher in your rotation starts, and
-the one listed first if there's a tie.
+**Fatigue** runs from 0 to 100. A pitcher gains 5 ÷ stamina a pitch, rounded up for each batter,
+fades once past 40, and recovers 20 a night. A batter gains 2 for each trip to the plate, loses a
+point of each rating for every 20, and recovers a quarter each night, so a regular starts a game at
+about 20. The best-rested pitcher in your rotation starts, and the one listed first if there's a
+tie.
 
 **Instructions.** Before each batter, the fielding team and then the batting team each use the first
 of their instructions that applies and is legal. Its `action` is `replace_pitcher`, `pinch_hit` or
@@ -131,6 +134,7 @@ that nothing panics. A panic saves nothing, and that night is tried again.
 
 **Only tested:**
 - The odds, how far runners advance, which pitcher starts, and that each pair of teams meets.
+- That a game stops as soon as it's decided, and which names and instructions are refused.
 - That a night is played on time, and once, through crashes and races.
 - Turning the saved data into replies: the play-by-play's wording, the averages, and the places and
   games behind in the standings.
