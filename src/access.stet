@@ -1,10 +1,11 @@
-// Who may read a team's plan. All else in the league is open to anyone who's signed in.
+// Who may read a team's plan, and who may see or answer a trade. All else in the league is open to
+// anyone who's signed in.
 import error
 import server/http
 import server/private_rows { Private }
 import server/saved_state { Tx }
 import ./baseball/plan { Plan }
-import ./state { State }
+import ./state { State, Trade }
 
 pub check Viewer { pub readonly id: Text }
 
@@ -57,4 +58,32 @@ type Answer = shown(Plan) | refused(error.Error)
 
 fn ask_for_plan(state: State, viewer: Viewer, team_id: Str) -> Answer {
   :shown(managed_plan(state, viewer, team_id) catch refusal { return :refused(refusal) })
+}
+
+// Returns the id of the team that the viewer manages.
+pub fn own_team(state: State, viewer: Viewer) -> Text {
+  (id, _) = state.teams.find(it => it.manager, viewer.id)
+    else fail error.forbidden("Only a team's manager may do that.", code: "no_team")
+  id
+}
+
+fn may_see(viewer: Viewer, trade: Trade) -> Bool {
+  trade.was_accepted or viewer.id == trade.offer.from.manager or viewer.id == trade.offer.to.manager
+}
+
+// A trade that the viewer may not see is refused as if there were none.
+pub fn visible_trade(state: State, viewer: Viewer, id: Str) -> Trade {
+  if state.trades.get(id) is some(trade) and may_see(viewer, trade) { return trade }
+  fail error.not_found()
+}
+
+// Returns each with its id, newest first.
+pub fn visible_trades(state: State, viewer: Viewer) -> List<(Text, Trade)> {
+  var visible = List<(Text, Trade)>()
+  for row in state.trades.all().reversed() {
+    trade = row.value()
+    if may_see(viewer, trade) { visible.push((row.key(), trade)) }
+  }
+
+  visible
 }

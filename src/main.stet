@@ -19,6 +19,7 @@ import ./seasons
 import ./state { commissioner_role, database }
 import ./statistics
 import ./teams
+import ./trades
 
 // A saved plan is only opened for its team's manager, or to play a game as part of a night.
 claim never uses private_rows.read_as except [access.managed_plan, nights.entrant]
@@ -34,6 +35,7 @@ fn add_routes(edit router: http.Router<Text>) {
   nights.add_routes(edit router)
   games.add_routes(edit router)
   statistics.add_routes(edit router)
+  trades.add_routes(edit router)
   router.health("/healthz", () => true)
 }
 

@@ -3,7 +3,7 @@ import server/access_test { Customer }
 import server/request_search
 import server/scenarios
 import server/two_worlds
-import ./scenes { commissioner, log_in, new_manager, two_team_season, with_server }
+import ./scenes { commissioner, log_in, new_manager, send_offer, two_team_season, with_server }
 
 // This leaves out number 1, which the access test would swap for a pitcher's.
 const lineup = `{"batting_order":[13,12,11,10,9,8,7,6,5],"rotation":[15,16]}`
@@ -27,6 +27,9 @@ fn set_up_manager(name: Str) -> Customer {
   expect boss.post("/seasons/{season}/nights/1/play", "").status() == 200
   expect boss.post("/seasons/{season}/end", "").status() == 200
 
+  partner = new_manager(boss, "{name}partner", "{name} partners")
+  _ = manager.offer(partner, [(3, 7)])
+
   spare = log_in(name)
   Customer {
     people: [manager.client],
@@ -45,6 +48,8 @@ test "each route keeps managers apart" with scenarios {
     // These are shirt numbers, which every team has, and not ids.
     :shared_input("PUT /teams/:id/instructions", "bring_in"),
     :shared_input("PUT /teams/:id/instructions", "replacing"),
+    // An offer can be made to any team.
+    :shared_input("POST /trades", "to"),
   ])
 }
 
@@ -67,4 +72,17 @@ test "until the game, not even the commissioner can tell what a manager has plan
     },
     except: ["POST /seasons/:season/nights/:night/play"],
   )
+}
+
+test "nobody else can tell that an offer has been made" with scenarios {
+  set_time_limit(5m)
+  two_worlds.run(with_server, worlds => {
+    boss = commissioner()
+    (ann, bo) = (new_manager(boss, "ann", "ann"), new_manager(boss, "bo", "bo"))
+    cy = new_manager(boss, "cy", "cy")
+    _ = cy.offer(bo, [(3, 7)])
+    _ = worlds.secretly(owner: ann.client, outsiders: [boss, cy.client], () => {
+      send_offer(ann.client, bo.team_id(), [(3, 7)])
+    })
+  })
 }

@@ -3,15 +3,11 @@ import tasks
 import server/scenarios { TestClient, becomes_true, day, kill, move_clock, start, wait }
 import ./baseball/players { Roster }
 import ./baseball/scorebook { Club, Scorebook }
-import ./scenes { League, commissioner, new_manager, two_team_season, with_server }
+import ./scenes { League, commissioner, new_manager, roster_at, two_team_season, with_server }
 
 with scenarios
 
 fn nights_played(client: TestClient) -> Int { client.get("/seasons/1").int_at("nights_played") }
-
-fn roster_at(client: TestClient, team: Str) -> Roster {
-  json.decode<Roster>(client.get(team).json_at("roster"))
-}
 
 test "a night's games are played at its hour, and missed nights when the server is back" {
   with_server(() => {

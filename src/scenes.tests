@@ -1,6 +1,7 @@
 // Helpers for tests that run the real server on a simulated network, disk and clock.
 import json
 import server/scenarios { Reply, TestClient, anonymous, as_user }
+import ./baseball/players { Roster }
 import ./main
 
 pub const commissioner_settings: [Str; 2] = [
@@ -49,4 +50,25 @@ pub fn two_team_season(nights: Int) -> League {
 
   expect boss.post("/seasons", json.object().put("rounds", nights).finish()).status() == 201
   league
+}
+
+pub fn roster_at(client: TestClient, team: Str) -> Roster {
+  json.decode<Roster>(client.get(team).json_at("roster"))
+}
+
+pub fn Manager.team_id(self) -> Str { @team.trim_prefix("/teams/") }
+
+pub fn Manager.roster(self) -> Roster { roster_at(@client, @team) }
+
+// Each swap is the number to give and the number to get.
+pub fn send_offer(client: TestClient, to: Str, swaps: [(Int, Int)]) -> Reply {
+  sent = swaps.map(((give, get)) => json.object().put("give", give).put("get", get).finish())
+  client.post("/trades", "\{\"to\":{json.quote(to)},\"swaps\":[{sent.join(",")}]}")
+}
+
+// Returns the new trade's path.
+pub fn Manager.offer(self, to: Manager, swaps: [(Int, Int)]) -> Text {
+  made = send_offer(@client, to.team_id(), swaps)
+  expect made.status() == 201
+  "/trades/{made.text_at("id")}"
 }

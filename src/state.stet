@@ -9,6 +9,7 @@ import server/store
 import ./baseball/plan { Plan }
 import ./baseball/players { Number, Roster }
 import ./baseball/scorebook { Club, Score, Scorebook }
+import ./baseball/swaps { Swaps }
 import ./baseball/totals { Totals }
 
 pub const commissioner_role = 1
@@ -68,6 +69,16 @@ pub type GameKey = (Int, Int, Int)
 pub data Game { away: Text, home: Text, score: Score? = none }
 pub type Games = store.Table<GameKey, Game>
 
+// One side of an offer as it was when the offer was made, with its player's name for each swap.
+pub data Party { team: Text, manager: Text, players: List<Text> }
+
+pub data Offer { from: Party, to: Party, swaps: Swaps }
+  where from.team != to.team, from.players.size == swaps.size, to.players.size == swaps.size
+
+pub type Status = offered | withdrawn | declined | accepted | vetoed | done | void
+
+pub data Trade { offer: Offer, status: Status = :offered, was_accepted: Bool = false }
+
 pub type State {
   pub teams: store.Table<Text, Team, store.InMemory, TeamIndexes> = store.Table(),
   // By team. A player's fatigue here is what they'll bring to the next night.
@@ -79,6 +90,8 @@ pub type State {
   pub scorebooks: store.Table<GameKey, Scorebook> = store.Table(),
   // By season and team. Each game is added in the change that saves its scorebook.
   pub totals: store.Table<(Int, Text), Totals> = store.Table(),
+  // Oldest first. Routes read these through access.stet, since not all are for everyone.
+  pub trades: store.Table<Text, Trade> = store.Table(),
 }
 
 pub State is store.Tables
@@ -100,6 +113,12 @@ pub fn State.totals_of(self, season: Int, team_id: Str) -> Totals {
   @totals.get((season, team_id)) else panic("every team in a season has totals")
 }
 
+// Only the latest season can be under way.
+pub fn State.season_under_way(self) -> Season? {
+  latest = try @seasons.get(@seasons.size())
+  if latest.next_night_at() is none { none } else { latest }
+}
+
 pub const database = saved_state.Database<State>.new()
 
 pub State is saved_state.Stored {
@@ -109,7 +128,7 @@ pub State is saved_state.Stored {
   // saved.
   fn rules(before: State, after: State, edit tx: Tx) {
     // A new table won't compile until it's listed here.
-    State { teams, rosters: _, plans, seasons, games, scorebooks, totals: _ } = after
+    State { teams, rosters: _, plans, seasons, games, scorebooks, totals: _, trades: _ } = after
 
     by_commissioner = teams.all_changes(before.teams, (_, _, _) => tx.role >= commissioner_role)
     kept_teams = tx.keeps_rule("only the commissioner hands out teams", by_commissioner)

@@ -58,7 +58,9 @@ pub fn Roster.name_of(self, number: Number) -> Str {
   if number <= batter_count { @batter(number).name } else { @pitcher(number).name }
 }
 
-pub fn Roster.names(self) -> List<Text> { @batters.map(it => it.name) + @pitchers.map(it => it.name) }
+pub fn Roster.names(self) -> List<Text> {
+  @batters.map(it => it.name) + @pitchers.map(it => it.name)
+}
 
 pub spec fn Roster.fatigue_of(self, number: Number) -> Int {
   if number <= 13 { @batters[number - 1].fatigue } else { @pitchers[number - 14].fatigue }

@@ -1,0 +1,101 @@
+// The routes by which managers trade players.
+import error
+import json { Json }
+import server/http { Created, Reply, Request, Response, SignedIn }
+import server/verbs { Verbs }
+import ./access
+import ./baseball/swaps { Rosters, Swaps }
+import ./games { TeamLabel }
+import ./state { database, Offer, Party, State, Status, Trade }
+
+pub fn add_routes(edit router: http.Router<Text>) {
+  router.read("GET /trades", list)
+  router.read("GET /trades/:id", show)
+  router.write("POST /trades", make_offer)
+}
+
+data Shirt { number: Int, name: Text }
+data SwapReply { give: Shirt, get: Shirt }
+
+data TradeReply is Json {
+  id: Text,
+  status: Status,
+  from: TeamLabel,
+  to: TeamLabel,
+  swaps: List<SwapReply>,
+}
+
+data TradesReply is Json { trades: List<TradeReply> }
+
+fn reply(state: State, id: Str, trade: Trade) -> TradeReply {
+  offer = trade.offer
+  TradeReply {
+    id,
+    status: trade.status,
+    from: games.label(state, offer.from.team),
+    to: games.label(state, offer.to.team),
+    swaps: List.filled_by(offer.swaps.size, i => SwapReply {
+      give: Shirt { number: offer.swaps[i].give, name: offer.from.players[i] },
+      get: Shirt { number: offer.swaps[i].get, name: offer.to.players[i] },
+    }),
+  }
+}
+
+fn list(caller: SignedIn<Text>, request: Request) -> TradesReply {
+  database.read(request, state => {
+    visible = access.visible_trades(state, access.viewer_for(caller))
+    TradesReply { trades: visible.map(((id, trade)) => reply(state, id, trade)) }
+  })
+}
+
+fn show(caller: SignedIn<Text>, id: Str) -> TradeReply {
+  state = database.state()
+  reply(state, id, access.visible_trade(state, access.viewer_for(caller), id))
+}
+
+data NewOffer is Json { to: Text, swaps: Swaps }
+
+fn make_offer(caller: SignedIn<Text>, request: Request, new: NewOffer) -> Response {
+  database.write(request, caller, (state, tx) => {
+    from = access.own_team(state, access.writer_for(tx))
+    if new.to == from {
+      fail error.bad_request("That's your own team.", code: "own_team")
+    }
+
+    if not state.teams.has(new.to) {
+      fail error.bad_request("There's no such team.", code: "unknown_team")
+    }
+
+    if state.season_under_way() is some(season)
+        and not (season.teams.has(from) and season.teams.has(new.to)) {
+      fail error.conflict("Both teams must be in the season under way.", code: "not_in_season")
+    }
+
+    (ours, theirs) = (state.roster(from), state.roster(new.to))
+    offer = Offer {
+      from: party(state, from, new.swaps.map(swap => copy ours.name_of(swap.give))),
+      to: party(state, new.to, new.swaps.map(swap => copy theirs.name_of(swap.get))),
+      swaps: new.swaps,
+    }
+
+    _ = rosters_after(state, offer)
+    (id, trade) = (tx.new_id(), Trade { offer })
+    state.trades.insert(id, trade)
+    Created(reply(state, id, trade)).respond()
+  })
+}
+
+fn party(state: State, team: Str, take players: List<Text>) -> Party {
+  Party { team, manager: state.team(team).manager, players }
+}
+
+// Fails if the trade would leave two teammates with one name.
+fn rosters_after(state: State, offer: Offer) -> Rosters {
+  var rosters = Rosters { ours: state.roster(offer.from.team), theirs: state.roster(offer.to.team) }
+  rosters.exchange(offer.swaps)
+  if rosters.have_namesakes() {
+    fail error.conflict("Two teammates would have the same name.", code: "same_name")
+  }
+
+  rosters
+}
