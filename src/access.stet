@@ -5,7 +5,7 @@ import server/http
 import server/private_rows { Private }
 import server/saved_state { Tx }
 import ./baseball/plan { Plan }
-import ./state { State, Trade }
+import ./state { commissioner_role, State, Trade }
 
 pub check Viewer { pub readonly id: Text }
 
@@ -86,4 +86,22 @@ pub fn visible_trades(state: State, viewer: Viewer) -> List<(Text, Trade)> {
   }
 
   visible
+}
+
+pub type TradeRole = offering_manager | other_manager | commissioner
+
+// Fails unless the caller can see the trade, and has this role in it.
+pub fn trade_to_answer(state: State, tx: Tx, id: Str, role: TradeRole) -> Trade {
+  trade = visible_trade(state, writer_for(tx), id)
+  has_role = match role {
+    :offering_manager => tx.user_id == trade.offer.from.manager
+    :other_manager => tx.user_id == trade.offer.to.manager
+    :commissioner => tx.role >= commissioner_role
+  }
+
+  if not has_role {
+    fail error.forbidden("That step is someone else's.", code: "not_your_step")
+  }
+
+  trade
 }

@@ -69,6 +69,8 @@ test "until the game, not even the commissioner can tell what a manager has plan
         _ = ann.client.put("{ann.team}/lineup", lineup)
         ann.client.put("{ann.team}/instructions", pinch_hit)
       })
+
+      _ = send_offer(boss, ann.team_id(), [(4, 4)])
     },
     except: ["POST /seasons/:season/nights/:night/play"],
   )
@@ -84,5 +86,7 @@ test "nobody else can tell that an offer has been made" with scenarios {
     _ = worlds.secretly(owner: ann.client, outsiders: [boss, cy.client], () => {
       send_offer(ann.client, bo.team_id(), [(3, 7)])
     })
+
+    _ = cy.client.put("{cy.team}/lineup", lineup)
   })
 }

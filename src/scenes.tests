@@ -72,3 +72,8 @@ pub fn Manager.offer(self, to: Manager, swaps: [(Int, Int)]) -> Text {
   expect made.status() == 201
   "/trades/{made.text_at("id")}"
 }
+
+// Returns the reply's status.
+pub fn take_step(client: TestClient, trade: Str, step: Str) -> Int {
+  client.post("{trade}/{step}", "").status()
+}

@@ -79,6 +79,22 @@ pub type Status = offered | withdrawn | declined | accepted | vetoed | done | vo
 
 pub data Trade { offer: Offer, status: Status = :offered, was_accepted: Bool = false }
 
+pub fn Trade.is_open(self) -> Bool { @status is :offered | :accepted }
+
+// Each team's open trades.
+pub data TradeIndexes { open: store.Index<Text> }
+
+pub TradeIndexes is store.Indexes<Text, Trade> {
+  fn add_keys(edit self, _id: Text, trade: Trade) {
+    if trade.is_open() {
+      @open.add(trade.offer.from.team)
+      @open.add(trade.offer.to.team)
+    }
+  }
+}
+
+pub type Trades = store.Table<Text, Trade, store.InMemory, TradeIndexes>
+
 pub type State {
   pub teams: store.Table<Text, Team, store.InMemory, TeamIndexes> = store.Table(),
   // By team. A player's fatigue here is what they'll bring to the next night.
@@ -91,7 +107,7 @@ pub type State {
   // By season and team. Each game is added in the change that saves its scorebook.
   pub totals: store.Table<(Int, Text), Totals> = store.Table(),
   // Oldest first. Routes read these through access.stet, since not all are for everyone.
-  pub trades: store.Table<Text, Trade> = store.Table(),
+  pub trades: Trades = store.Table(),
 }
 
 pub State is store.Tables

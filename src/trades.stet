@@ -6,12 +6,13 @@ import server/verbs { Verbs }
 import ./access
 import ./baseball/swaps { Rosters, Swaps }
 import ./games { TeamLabel }
-import ./state { database, Offer, Party, State, Status, Trade }
+import ./state { database, Offer, Party, State, Status, Trade, Trades }
 
 pub fn add_routes(edit router: http.Router<Text>) {
   router.read("GET /trades", list)
   router.read("GET /trades/:id", show)
   router.write("POST /trades", make_offer)
+  router.write("POST /trades/:id/:step", answer)
 }
 
 data Shirt { number: Int, name: Text }
@@ -98,4 +99,35 @@ fn rosters_after(state: State, offer: Offer) -> Rosters {
   }
 
   rosters
+}
+
+table Step | who: access.TradeRole | from: Status | to: Status {
+  withdraw | :offering_manager     | :offered     | :withdrawn
+  decline  | :other_manager        | :offered     | :declined
+  accept   | :other_manager        | :offered     | :accepted
+  veto     | :commissioner         | :accepted    | :vetoed
+}
+
+Step is Json
+
+fn answer(caller: SignedIn<Text>, request: Request, id: Str, step: Step) -> Response {
+  database.write(request, caller, (state, tx) => {
+    var trade = access.trade_to_answer(state, tx, id, step.who)
+    if trade.status != step.from {
+      fail error.conflict("The trade is {trade.status}, and not {step.from}.", code: "wrong_status")
+    }
+
+    trade.status = step.to
+    if step is :accept { trade.was_accepted = true }
+    state.trades.put(id, trade)
+    http.json_of(200, reply(state, id, trade))
+  })
+}
+
+// Voids those of a team's open trades that are affected.
+pub fn void_trades(edit trades: Trades, team: Str, is_affected: pure fn(Offer) -> Bool) {
+  for id in trades.all_with_key(it => it.open, team).keys() {
+    trade = trades.get(id) else panic("the index has it")
+    if is_affected(trade.offer) { trades.put(id, Trade { ..trade, status: :void }) }
+  }
 }

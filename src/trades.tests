@@ -1,6 +1,7 @@
 import server/scenarios { TestClient, anonymous, day, move_clock }
 import ./scenes {
-  League, Manager, commissioner, new_manager, send_offer, two_team_season, with_server,
+  League, Manager, commissioner, new_manager, send_offer, sign_up, take_step, two_team_season,
+  with_server,
 }
 
 with scenarios
@@ -105,5 +106,68 @@ test "a team that's added during a season can't trade until it's over" {
     expect boss.post(each("/seasons/1/end", "/seasons/1/nights/1/play"), "").status() == 200
     expect send_offer(cy.client, ann.team_id(), usual_swaps).status() == 201
     expect send_offer(ann.client, cy.team_id(), usual_swaps).status() == 201
+  })
+}
+
+fn status_of(manager: Manager, trade: Str) -> Text { manager.client.get(trade).text_at("status") }
+
+test "a step is refused for an unseen trade, then the wrong person, then the wrong status" {
+  with_server(() => {
+    Office { boss, owls, moles, newts } = three_teams()
+    rosters = (owls.roster(), moles.roster())
+    trade = owls.offer(moles, usual_swaps)
+    expect take_step(owls.client, trade, "accept") == 403
+    expect take_step(moles.client, trade, "withdraw") == 403
+    expect take_step(newts.client, trade, "accept") == 404
+    expect take_step(boss, trade, "veto") == 404
+    expect take_step(owls.client, trade, "ponder") == 404
+
+    expect moles.client.post("{trade}/accept", "").text_at("status") == "accepted"
+    expect take_step(owls.client, trade, "withdraw") == 409
+    expect take_step(moles.client, trade, "accept") == 409
+    expect take_step(newts.client, trade, "accept") == 403
+    expect take_step(newts.client, trade, "veto") == 403
+
+    expect boss.post("{trade}/veto", "").text_at("status") == "vetoed"
+    expect take_step(boss, trade, "veto") == 409
+    expect status_of(newts, trade) == "vetoed" and (owls.roster(), moles.roster()) == rosters
+  })
+}
+
+test "an offer that's withdrawn or declined is over, and stays private" {
+  with_server(() => {
+    Office { boss, owls, moles, newts } = three_teams()
+    for (manager, step, status) in [
+      (owls, "withdraw", "withdrawn"),
+      (moles, "decline", "declined"),
+    ] {
+      trade = owls.offer(moles, usual_swaps)
+      expect manager.client.post("{trade}/{step}", "").text_at("status") == status
+      expect take_step(moles.client, trade, "accept") == 409
+    }
+
+    expect listed(boss).is_empty() and listed(newts.client).is_empty()
+  })
+}
+
+test "a trade is void for good once either team changes hands" {
+  with_server(() => {
+    Office { boss, owls, moles, newts } = three_teams()
+    di = sign_up("di")
+    (offered, accepted) = (owls.offer(moles, usual_swaps), moles.offer(owls, usual_swaps))
+    unrelated = owls.offer(newts, usual_swaps)
+    expect take_step(owls.client, accepted, "accept") == 200
+    expect boss.put("{moles.team}/manager", `{"manager":"bo"}`).status() == 200
+    expect status_of(owls, offered) == "offered"
+
+    expect boss.put("{moles.team}/manager", `{"manager":"di"}`).status() == 200
+    expect status_of(owls, offered) == "void" and status_of(moles, offered) == "void"
+    expect status_of(newts, accepted) == "void" and status_of(owls, unrelated) == "offered"
+    expect di.get(offered).status() == 404 and take_step(di, offered, "accept") == 404
+    expect listed(di) == [accepted] and take_step(di, accepted, "withdraw") == 403
+    expect take_step(moles.client, offered, "accept") == 409
+
+    expect boss.put("{moles.team}/manager", `{"manager":"bo"}`).status() == 200
+    expect take_step(moles.client, offered, "accept") == 409
   })
 }
