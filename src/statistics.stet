@@ -15,8 +15,17 @@ pub fn add_routes(edit router: http.Router<Text>) {
   router.read("GET /seasons/:season/standings", show_standings)
 }
 
-data BatterLine { number: Int, name: Text, average: Average?, counts: Flat<Batting> }
-data PitcherLine { number: Int, name: Text, run_average: RunAverage?, counts: Flat<Pitching> }
+// `traded` is true, or else left out.
+data BatterLine { number: Int, name: Text, average: Average?, counts: Flat<Batting>, traded: Bool? }
+
+data PitcherLine {
+  number: Int,
+  name: Text,
+  run_average: RunAverage?,
+  counts: Flat<Pitching>,
+  traded: Bool?,
+}
+
 data TeamTotals { team: TeamLabel, batters: List<BatterLine>, pitchers: List<PitcherLine> }
 data TotalsReply is Json { teams: List<TeamTotals> }
 
@@ -35,27 +44,19 @@ fn show_totals(_: SignedIn<Text>, request: Request, season: Int, wanted: Wanted)
 fn team_totals(state: State, season: Int, team_id: Str) -> TeamTotals {
   roster = state.roster(team_id)
   so_far = state.totals_of(season, team_id)
-  batters = roster.batters.map(batter => {
-    counts = so_far.batter(batter.number)
-    BatterLine {
-      number: batter.number,
-      name: batter.name,
-      average: counts.average(),
-      counts: Flat(counts),
-    }
-  })
-
-  pitchers = roster.pitchers.map(pitcher => {
-    counts = so_far.pitcher(pitcher.number)
-    PitcherLine {
-      number: pitcher.number,
-      name: pitcher.name,
-      run_average: counts.run_average(),
-      counts: Flat(counts),
-    }
-  })
-
+  batters = roster.batters.map(it => batter_line(it.number, it.name, so_far.batter(it.number)))
+    + so_far.traded_batters.map(it => batter_line(it.number, it.name, it.counts, traded: true))
+  pitchers = roster.pitchers.map(it => pitcher_line(it.number, it.name, so_far.pitcher(it.number)))
+    + so_far.traded_pitchers.map(it => pitcher_line(it.number, it.name, it.counts, traded: true))
   TeamTotals { team: games.label(state, team_id), batters, pitchers }
+}
+
+fn batter_line(number: Int, name: Str, counts: Batting, traded: Bool? = none) -> BatterLine {
+  BatterLine { number, name, average: counts.average(), counts: Flat(counts), traded }
+}
+
+fn pitcher_line(number: Int, name: Str, counts: Pitching, traded: Bool? = none) -> PitcherLine {
+  PitcherLine { number, name, run_average: counts.run_average(), counts: Flat(counts), traded }
 }
 
 data Standing { place: Int, team: TeamLabel, record: Flat<Record>, games_behind: GamesBehind }

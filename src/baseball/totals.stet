@@ -2,7 +2,7 @@
 part totals_rules
 
 import json { Json }
-import ./players { BatterNumber, Number, PitcherNumber, batter_count, pitcher_count }
+import ./players { BatterNumber, Number, PitcherNumber, Roster, batter_count, pitcher_count }
 import ./scorebook { Club, Event, Half, Play, Scorebook, one_if }
 
 pub data Batting is Json {
@@ -45,16 +45,42 @@ pub fn Pitching.run_average(self) -> RunAverage? {
   RunAverage.units(try @runs.mul_div(27 * 100, @outs, :half_up))
 }
 
-// Both lists are in the order of the players' numbers.
+// What a player had done for the team when they left it.
+pub data TradedBatter { number: BatterNumber, name: Text, counts: Batting }
+pub data TradedPitcher { number: PitcherNumber, name: Text, counts: Pitching }
+
+// The team's players are in the order of their numbers, and the traded ones in order of leaving.
 pub data Totals {
   batting: [Batting; batter_count] = [Batting {}; batter_count],
   pitching: [Pitching; pitcher_count] = [Pitching {}; pitcher_count],
+  traded_batters: List<TradedBatter> = [],
+  traded_pitchers: List<TradedPitcher> = [],
 }
 
 pub fn Totals.batter(self, number: BatterNumber) -> edit Batting { @batting[number - 1] }
 
 pub fn Totals.pitcher(self, number: PitcherNumber) -> edit Pitching {
   @pitching[number - batter_count - 1]
+}
+
+// Sets aside the lines of the players who are leaving this roster, if they have a game in them, and
+// starts whoever takes their numbers at zero.
+pub fn Totals.close_lines(edit self, roster: Roster, leaving: [Number]) {
+  for number in 1..batter_count + 1 {
+    if not leaving.has(number) { continue }
+    counts = replace(edit @batter(number), Batting {})
+    if counts.games > 0 {
+      @traded_batters.push(TradedBatter { number, name: roster.name_of(number), counts })
+    }
+  }
+
+  for number in batter_count + 1..players.roster_size + 1 {
+    if not leaving.has(number) { continue }
+    counts = replace(edit @pitcher(number), Pitching {})
+    if counts.games > 0 {
+      @traded_pitchers.push(TradedPitcher { number, name: roster.name_of(number), counts })
+    }
+  }
 }
 
 // Adds a game in which this team was `club`.

@@ -1,4 +1,4 @@
-import ./samples { short_book }
+import ./samples { fresh_roster, short_book }
 import ./scorebook { Runners }
 
 fn totals_for(club: Club) -> Totals {
@@ -68,4 +68,25 @@ test "averages are rounded, and there's none until there's something to divide b
   expect Batting { hits: 2, at_bats: 3 }.average() == Average.read("0.667")
   expect Pitching { runs: 3, outs: 21 }.run_average() == RunAverage.read("3.86")
   expect Batting { walks: 1 }.average() is none and Pitching { runs: 2 }.run_average() is none
+}
+
+test "leavers' lines are kept in order of leaving and then by number, if they have a game" {
+  (before, roster) = (totals_for(:away), fresh_roster())
+  var totals = copy before
+  totals.close_lines(roster, [15, 12, 5, 14, 4])
+  totals.close_lines(roster, [4, 1])
+  kept: List<BatterNumber> = [4, 5, 1]
+  expect totals.traded_batters == kept.map(number => TradedBatter {
+    number,
+    name: roster.name_of(number),
+    counts: before.batter(number),
+  })
+
+  expect totals.traded_pitchers
+    == [TradedPitcher { number: 14, name: roster.name_of(14), counts: before.pitcher(14) }]
+  expect totals.pitcher(14) == Pitching {}
+  for number in 1..=13 {
+    expect totals.batter(number)
+      == if kept.has(number) { Batting {} } else { before.batter(number) }
+  }
 }
