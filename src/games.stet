@@ -76,13 +76,12 @@ fn tell_game(
 ) -> http.Response {
   database.read(request, state => {
     played = played_game(state, (season, night, game))
-    http.text(
-      200,
-      play_by_play.tell(played.scorebook, cast(state, played.away), cast(state, played.home)),
-    )
+    away = cast(state, played.away, season, night)
+    home = cast(state, played.home, season, night)
+    http.text(200, play_by_play.tell(played.scorebook, away, home))
   })
 }
 
-fn cast(state: State, team: TeamLabel) -> Cast {
-  Cast { name: team.name, roster: state.roster(team.id) }
+fn cast(state: State, team: TeamLabel, season: Int, night: Night) -> Cast {
+  Cast { name: team.name, roster: state.roster_on(team.id, season, night) }
 }

@@ -99,6 +99,9 @@ pub type State {
   pub teams: store.Table<Text, Team, store.InMemory, TeamIndexes> = store.Table(),
   // By team. A player's fatigue here is what they'll bring to the next night.
   pub rosters: store.Table<Text, Roster> = store.Table(),
+  // A scorebook has only numbers, so this says who wore them. It's by team, and by the season and
+  // night for which trades changed its players, and has the roster from before those trades.
+  pub former_rosters: store.Table<(Text, Int, Int), Roster> = store.Table(),
   // By team, which is also each row's owner.
   pub plans: store.Table<Text, Private<Plan>> = store.Table(),
   pub seasons: store.Table<Int, Season, store.InMemory, SeasonIndexes> = store.Table(),
@@ -119,6 +122,28 @@ pub fn State.roster(self, team_id: Str) -> Roster {
   @rosters.get(team_id) else panic("every team has a roster")
 }
 
+// Returns the players that a team had on a night, or has now if that's still to come. Their fatigue
+// isn't that night's.
+pub fn State.roster_on(self, team_id: Str, season: Int, night: Int) -> Roster {
+  later = @former_rosters.all().under(team_id).after((team_id, season, night)).limit(1).values()
+  later.first() else @roster(team_id)
+}
+
+// The same, for the end of a season. A trade after that is for night 1 of the next.
+pub fn State.closing_roster(self, team_id: Str, season: Int) -> Roster {
+  @roster_on(team_id, season + 1, 0)
+}
+
+// Gives a team other players, from the next night on.
+pub fn State.change_players(edit self, team_id: Str, take roster: Roster) {
+  (season, night) = @next_night()
+  if not @former_rosters.has((team_id, season, night)) {
+    @former_rosters.insert((team_id, season, night), @roster(team_id))
+  }
+
+  @rosters.put(team_id, roster)
+}
+
 pub fn State.edit_roster(edit self, team_id: Str, change: fn(edit Roster)) {
   var roster = @roster(team_id)
   change(edit roster)
@@ -135,6 +160,12 @@ pub fn State.season_under_way(self) -> Season? {
   if latest.next_night_at() is none { none } else { latest }
 }
 
+// Returns the season and the night that will be played next.
+pub fn State.next_night(self) -> (Int, Int) {
+  season = @season_under_way() else return (@seasons.size() + 1, 1)
+  (@seasons.size(), season.nights_played + 1)
+}
+
 pub const database = saved_state.Database<State>.new()
 
 pub State is saved_state.Stored {
@@ -144,7 +175,17 @@ pub State is saved_state.Stored {
   // saved.
   fn rules(before: State, after: State, edit tx: Tx) {
     // A new table won't compile until it's listed here.
-    State { teams, rosters: _, plans, seasons, games, scorebooks, totals: _, trades: _ } = after
+    State {
+      teams,
+      rosters: _,
+      former_rosters: _,
+      plans,
+      seasons,
+      games,
+      scorebooks,
+      totals: _,
+      trades: _,
+    } = after
 
     by_commissioner = teams.all_changes(before.teams, (_, _, _) => tx.role >= commissioner_role)
     kept_teams = tx.keeps_rule("only the commissioner hands out teams", by_commissioner)

@@ -1,6 +1,7 @@
 // These tests break each rule in `State.rules` on purpose. The routes never do, so nothing else
 // would notice if a rule were weakened or removed.
 
+import ./baseball/samples { fresh_roster }
 import ./baseball/scorebook { Half }
 
 const no_starters = scorebook.Starters { batting_order: [], pitcher: 14 }
@@ -183,4 +184,28 @@ test "a game is dropped just if its night is called off" {
     if is_called_off { state.seasons.put(1, season_of(2, played: 1)) }
     if is_dropped { state.games.remove((1, 3, 1)) }
   })
+}
+
+test "each night and each season keeps the players that it had" {
+  var state = State {}
+  state.rosters.put("owls", fresh_roster(1))
+  state.rosters.put("moles", fresh_roster(9))
+  state.seasons.put(1, season_of(3, played: 1))
+  state.change_players("owls", fresh_roster(2))
+  state.change_players("owls", fresh_roster(3))
+  state.seasons.put(1, season_of(3, played: 2))
+  state.change_players("owls", fresh_roster(4))
+  expect state.closing_roster("owls", 1) == fresh_roster(4)
+
+  // The last night is called off.
+  state.seasons.put(1, season_of(2, played: 2))
+  state.change_players("owls", fresh_roster(5))
+  state.seasons.put(2, season_of(2, played: 0))
+  state.change_players("owls", fresh_roster(6))
+
+  expect state.roster_on("owls", 1, 1) == fresh_roster(1)
+  expect state.roster_on("owls", 1, 2) == fresh_roster(3)
+  expect state.closing_roster("owls", 1) == fresh_roster(4)
+  expect state.roster_on("owls", 2, 1) == fresh_roster(6)
+  expect state.roster_on("moles", 1, 1) == fresh_roster(9)
 }

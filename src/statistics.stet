@@ -42,7 +42,7 @@ fn show_totals(_: SignedIn<Text>, request: Request, season: Int, wanted: Wanted)
 }
 
 fn team_totals(state: State, season: Int, team_id: Str) -> TeamTotals {
-  roster = state.roster(team_id)
+  roster = state.closing_roster(team_id, season)
   so_far = state.totals_of(season, team_id)
   batters = roster.batters.map(it => batter_line(it.number, it.name, so_far.batter(it.number)))
     + so_far.traded_batters.map(it => batter_line(it.number, it.name, it.counts, traded: true))
