@@ -61,6 +61,8 @@ pub fn Manager.team_id(self) -> Str { @team.trim_prefix("/teams/") }
 pub fn Manager.roster(self) -> Roster { roster_at(@client, @team) }
 
 // Each swap is the number to give and the number to get.
+pub const usual_swaps: [(Int, Int); 2] = [(3, 7), (14, 17)]
+
 pub fn send_offer(client: TestClient, to: Str, swaps: [(Int, Int)]) -> Reply {
   sent = swaps.map(((give, get)) => json.object().put("give", give).put("get", get).finish())
   client.post("/trades", "\{\"to\":{json.quote(to)},\"swaps\":[{sent.join(",")}]}")
@@ -76,4 +78,14 @@ pub fn Manager.offer(self, to: Manager, swaps: [(Int, Int)]) -> Text {
 // Returns the reply's status.
 pub fn take_step(client: TestClient, trade: Str, step: Str) -> Int {
   client.post("{trade}/{step}", "").status()
+}
+
+pub fn accepted(from: Manager, to: Manager, sent: [(Int, Int)]) -> Text {
+  trade = from.offer(to, sent)
+  expect take_step(to.client, trade, "accept") == 200
+  trade
+}
+
+pub fn complete(boss: TestClient, from: Manager, to: Manager, sent: [(Int, Int)]) {
+  expect take_step(boss, accepted(from, to, sent), "approve") == 200
 }

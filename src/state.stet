@@ -75,6 +75,12 @@ pub data Party { team: Text, manager: Text, players: List<Text> }
 pub data Offer { from: Party, to: Party, swaps: Swaps }
   where from.team != to.team, from.players.size == swaps.size, to.players.size == swaps.size
 
+// Whether this is an offer to trade the player who wears this number for this team.
+pub fn Offer.moves(self, team: Str, number: Number) -> Bool {
+  (team == @from.team and @swaps.any(swap => swap.give == number))
+    or (team == @to.team and @swaps.any(swap => swap.get == number))
+}
+
 pub type Status = offered | withdrawn | declined | accepted | vetoed | done | void
 
 pub data Trade { offer: Offer, status: Status = :offered, was_accepted: Bool = false }

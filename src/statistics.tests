@@ -1,6 +1,6 @@
-import server/scenarios
+import server/scenarios { TestClient }
 import ./baseball/scorebook { Club, Play, Scorebook }
-import ./scenes { League, two_team_season, with_server }
+import ./scenes { League, Manager, complete, two_team_season, usual_swaps, with_server }
 
 test "a season's totals agree with its play-by-play" with scenarios {
   with_server(() => {
@@ -71,5 +71,84 @@ test "the standings agree with the play-by-play" with scenarios {
         runs_against: runs[rival],
       }
     }
+  })
+}
+
+// Also checks that the team's lines add up to its runs in the standings.
+fn checked_totals(manager: Manager, season: Int) -> TeamTotals {
+  body = manager.client.get("/seasons/{season}/totals?team={manager.team_id()}").body
+  team = json.decode<TotalsReply>(body).teams[0]
+  rows =
+    json.decode<StandingsReply>(manager.client.get("/seasons/{season}/standings").body).standings
+  row = rows.first_where(it => it.team == team.team) else panic("the team is in the season")
+  expect team.batters.sum(it => it.counts.value.runs) == row.record.value.runs_for
+  expect team.pitchers.sum(it => it.counts.value.runs) == row.record.value.runs_against
+  team
+}
+
+test "figures stay with the player who earned them, under the team of the time" with scenarios {
+  with_server(() => {
+    League { boss, ann, bo } = two_team_season(4)
+    expect boss.post("/seasons/1/nights/1/play", "").status() == 200
+    expect not boss.get("/seasons/1/totals").contains("traded")
+    (before, moles) = (checked_totals(ann, 1), bo.roster())
+
+    complete(boss, ann, bo, usual_swaps)
+    var expected = copy before
+    expected.batters[2] = batter_line(3, moles.name_of(7), Batting {})
+    expected.pitchers[0] = pitcher_line(14, moles.name_of(17), Pitching {})
+    expected.batters.push(BatterLine { ..before.batters[2], traded: true })
+    expected.pitchers.push(PitcherLine { ..before.pitchers[0], traded: true })
+    expect checked_totals(ann, 1) == expected
+
+    // This sends all four back, before any of them has played again.
+    complete(boss, ann, bo, usual_swaps)
+    expected.batters[2].name = before.batters[2].name
+    expected.pitchers[0].name = before.pitchers[0].name
+    expect checked_totals(ann, 1) == expected
+
+    expect boss.post("/seasons/1/nights/2/play", "").status() == 200
+    batters = checked_totals(ann, 1).batters
+    expect batters[2].counts.value.games == 1
+    expect batters[13].counts.value == before.batters[2].counts.value
+    expect checked_totals(bo, 1).batters[13].name == moles.name_of(7)
+  })
+}
+
+fn first_season(client: TestClient) -> List<Text> {
+  ["totals", "standings", "nights/1", "nights/1/games/1", "nights/1/games/1/play-by-play"].map(
+    path => client.get("/seasons/1/{path}").body
+  )
+}
+
+test "a trade after a season leaves it as it was, and counts from the next" with scenarios {
+  with_server(() => {
+    League { boss, ann, bo } = two_team_season(1)
+    expect boss.post("/seasons/1/nights/1/play", "").status() == 200
+    (before, owls, moles) = (first_season(boss), ann.roster(), bo.roster())
+    complete(boss, ann, bo, usual_swaps)
+    expect first_season(boss) == before
+
+    expect boss.post("/seasons", `{"rounds":2}`).status() == 201
+    (anns, bos) = (checked_totals(ann, 2), checked_totals(bo, 2))
+    for team in [anns, bos] { expect team.batters.size == 13 and team.pitchers.size == 9 }
+    expect anns.batters[2].name == moles.name_of(7) and anns.pitchers[0].name == moles.name_of(17)
+    expect bos.batters[6].name == owls.name_of(3) and bos.pitchers[3].name == owls.name_of(14)
+
+    expect boss.post("/seasons/2/nights/1/play", "").status() == 200
+    complete(boss, ann, bo, [(1, 1), (3, 2)])
+    expect first_season(boss) == before
+  })
+}
+
+test "a season that's ended just after a trade keeps the totals that it had" with scenarios {
+  with_server(() => {
+    League { boss, ann, bo } = two_team_season(2)
+    expect boss.post("/seasons/1/nights/1/play", "").status() == 200
+    complete(boss, ann, bo, usual_swaps)
+    before = first_season(boss)
+    expect boss.post("/seasons/1/end", "").status() == 200
+    complete(boss, ann, bo, usual_swaps)
+    expect first_season(boss) == before
   })
 }

@@ -4,6 +4,7 @@ import json { Json }
 import server/http { Created, Reply, Request, Response, SignedIn }
 import server/verbs { Verbs }
 import ./access
+import ./baseball/players { Number, Roster }
 import ./baseball/swaps { Rosters, Swaps }
 import ./games { TeamLabel }
 import ./state { database, Offer, Party, State, Status, Trade, Trades }
@@ -106,6 +107,7 @@ table Step | who: access.TradeRole | from: Status | to: Status {
   decline  | :other_manager        | :offered     | :declined
   accept   | :other_manager        | :offered     | :accepted
   veto     | :commissioner         | :accepted    | :vetoed
+  approve  | :commissioner         | :accepted    | :done
 }
 
 Step is Json
@@ -120,8 +122,28 @@ fn answer(caller: SignedIn<Text>, request: Request, id: Str, step: Step) -> Resp
     trade.status = step.to
     if step is :accept { trade.was_accepted = true }
     state.trades.put(id, trade)
+    if step is :approve { move_players(edit state, trade.offer) }
     http.json_of(200, reply(state, id, trade))
   })
+}
+
+fn move_players(edit state: State, offer: Offer) {
+  rosters = rosters_after(state, offer)
+  replace_players(edit state, offer.from.team, offer.swaps.map(swap => swap.give), rosters.ours)
+  replace_players(edit state, offer.to.team, offer.swaps.map(swap => swap.get), rosters.theirs)
+}
+
+// Does one team's half of a trade.
+fn replace_players(edit state: State, team: Str, leaving: [Number], roster: Roster) {
+  if state.season_under_way() is not none {
+    season = state.seasons.size()
+    var totals = state.totals_of(season, team)
+    totals.close_lines(state.roster(team), leaving)
+    state.totals.put((season, team), totals)
+  }
+
+  state.change_players(team, roster)
+  void_trades(edit state.trades, team, offer => leaving.any(number => offer.moves(team, number)))
 }
 
 // Voids those of a team's open trades that are affected.

@@ -1,12 +1,12 @@
-import server/scenarios { TestClient, anonymous, day, move_clock }
+import tasks
+import server/scenarios { TestClient, anonymous, day, kill, move_clock, start }
+import ./baseball/players { Batter, Pitcher }
 import ./scenes {
-  League, Manager, commissioner, new_manager, send_offer, sign_up, take_step, two_team_season,
-  with_server,
+  League, Manager, accepted, commissioner, complete, new_manager, send_offer, sign_up, take_step,
+  two_team_season, usual_swaps, with_server,
 }
 
 with scenarios
-
-const usual_swaps: [(Int, Int); 2] = [(3, 7), (14, 17)]
 
 data Office { boss: TestClient, owls: Manager, moles: Manager, newts: Manager }
 
@@ -119,7 +119,7 @@ test "a step is refused for an unseen trade, then the wrong person, then the wro
     expect take_step(owls.client, trade, "accept") == 403
     expect take_step(moles.client, trade, "withdraw") == 403
     expect take_step(newts.client, trade, "accept") == 404
-    expect take_step(boss, trade, "veto") == 404
+    expect take_step(boss, trade, "veto") == 404 and take_step(boss, trade, "approve") == 404
     expect take_step(owls.client, trade, "ponder") == 404
 
     expect moles.client.post("{trade}/accept", "").text_at("status") == "accepted"
@@ -127,9 +127,10 @@ test "a step is refused for an unseen trade, then the wrong person, then the wro
     expect take_step(moles.client, trade, "accept") == 409
     expect take_step(newts.client, trade, "accept") == 403
     expect take_step(newts.client, trade, "veto") == 403
+    expect take_step(newts.client, trade, "approve") == 403
 
     expect boss.post("{trade}/veto", "").text_at("status") == "vetoed"
-    expect take_step(boss, trade, "veto") == 409
+    expect take_step(boss, trade, "veto") == 409 and take_step(boss, trade, "approve") == 409
     expect status_of(newts, trade) == "vetoed" and (owls.roster(), moles.roster()) == rosters
   })
 }
@@ -154,20 +155,147 @@ test "a trade is void for good once either team changes hands" {
   with_server(() => {
     Office { boss, owls, moles, newts } = three_teams()
     di = sign_up("di")
-    (offered, accepted) = (owls.offer(moles, usual_swaps), moles.offer(owls, usual_swaps))
+    (offered, agreed) = (owls.offer(moles, usual_swaps), accepted(moles, owls, usual_swaps))
     unrelated = owls.offer(newts, usual_swaps)
-    expect take_step(owls.client, accepted, "accept") == 200
     expect boss.put("{moles.team}/manager", `{"manager":"bo"}`).status() == 200
     expect status_of(owls, offered) == "offered"
 
     expect boss.put("{moles.team}/manager", `{"manager":"di"}`).status() == 200
     expect status_of(owls, offered) == "void" and status_of(moles, offered) == "void"
-    expect status_of(newts, accepted) == "void" and status_of(owls, unrelated) == "offered"
+    expect status_of(newts, agreed) == "void" and status_of(owls, unrelated) == "offered"
     expect di.get(offered).status() == 404 and take_step(di, offered, "accept") == 404
-    expect listed(di) == [accepted] and take_step(di, accepted, "withdraw") == 403
+    expect listed(di) == [agreed] and take_step(di, agreed, "withdraw") == 403
     expect take_step(moles.client, offered, "accept") == 409
 
     expect boss.put("{moles.team}/manager", `{"manager":"bo"}`).status() == 200
     expect take_step(moles.client, offered, "accept") == 409
+  })
+}
+
+// Returns the rosters as the usual swaps should leave them.
+fn swapped(owls: Roster, moles: Roster) -> (Roster, Roster) {
+  var ours = copy owls, theirs = copy moles
+  ours.batter(3) = Batter { ..moles.batter(7), number: 3 }
+  ours.pitcher(14) = Pitcher { ..moles.pitcher(17), number: 14 }
+  theirs.batter(7) = Batter { ..owls.batter(3), number: 7 }
+  theirs.pitcher(17) = Pitcher { ..owls.pitcher(14), number: 17 }
+  (ours, theirs)
+}
+
+test "the players move when the commissioner approves, and nothing else changes" {
+  with_server(() => {
+    Office { boss, owls, moles, newts } = three_teams()
+    before = (owls.roster(), moles.roster())
+    plans = [owls, moles].map(it => it.client.get("{it.team}/plan").body)
+    trade = accepted(owls, moles, usual_swaps)
+    for client in [boss, owls.client, moles.client, newts.client] {
+      expect client.get(trade).text_at("status") == "accepted" and listed(client) == [trade]
+    }
+
+    expect (owls.roster(), moles.roster()) == before
+    done = boss.get(trade).body.replace("accepted", "done")
+    expect boss.post("{trade}/approve", "").body == done
+    for _ in 0..2 {
+      expect (owls.roster(), moles.roster()) == swapped(before.0, before.1)
+      expect [owls, moles].map(it => it.client.get("{it.team}/plan").body) == plans
+      expect boss.get(trade).body == done
+      kill()
+      start([])
+    }
+  })
+}
+
+test "the commissioner may approve their own team's trade, once it's accepted" {
+  with_server(() => {
+    Office { boss, owls, moles, .. } = three_teams()
+    expect boss.put("{owls.team}/manager", `{"manager":"kenesaw"}`).status() == 200
+    trade = Manager { ..owls, client: boss }.offer(moles, usual_swaps)
+    expect take_step(boss, trade, "approve") == 409 and take_step(boss, trade, "accept") == 403
+    expect take_step(moles.client, trade, "accept") == 200
+    expect take_step(boss, trade, "approve") == 200
+  })
+}
+
+test "a tired ace is still tired on the new team, and last night's game reads as before" {
+  with_server(() => {
+    League { boss, ann: owls, bo: moles } = two_team_season(4)
+    expect boss.post("/seasons/1/nights/1/play", "").status() == 200
+    paths = ["/seasons/1/nights/1/games/1", "/seasons/1/nights/1/games/1/play-by-play"]
+    told = paths.map(path => boss.get(path).body)
+    (old_owls, old_moles) = (owls.roster(), moles.roster())
+    complete(boss, owls, moles, usual_swaps)
+    expect old_owls.pitcher(14).fatigue > 0 and owls.roster().pitcher(14).fatigue == 0
+    expect moles.roster().pitcher(17).fatigue == old_owls.pitcher(14).fatigue
+
+    expect boss.post("/seasons/1/nights/2/play", "").status() == 200
+    played = boss.get("/seasons/1/nights/2/games/1")
+    expect played.text_at("home.name") == "Owls"
+    expect played.int_at("scorebook.home_starters.pitcher") == 14
+    expect played.int_at("scorebook.away_starters.pitcher") == 15
+    story = boss.get("/seasons/1/nights/2/games/1/play-by-play").body
+    expect story.contains("{old_moles.name_of(17)} starts on the mound for Owls.")
+    first_inning = story.cut_text("1st, Owls batting\n").1 else panic("the Owls batted")
+    expect first_inning.lines()[2].starts_with("  {old_moles.name_of(7)} ")
+    expect paths.map(path => boss.get(path).body) == told
+  })
+}
+
+test "a trade is void for good once one of its players moves in another" {
+  with_server(() => {
+    Office { boss, owls, moles, newts } = three_teams()
+    (first, rival) = (accepted(owls, moles, usual_swaps), accepted(owls, newts, [(3, 1)]))
+    for_the_mole = newts.offer(moles, [(1, 1), (22, 17)])
+
+    // The second has the same numbers as the first trade, but they're other players'.
+    unrelated = [owls.offer(newts, [(4, 2)]), owls.offer(moles, [(7, 3)])]
+    expect take_step(boss, first, "approve") == 200
+    expect status_of(moles, rival) == "void" and take_step(boss, rival, "approve") == 409
+    expect status_of(moles, for_the_mole) == "void" and boss.get(for_the_mole).status() == 404
+
+    complete(boss, owls, moles, usual_swaps)
+    expect take_step(boss, rival, "approve") == 409 and status_of(owls, first) == "done"
+    expect unrelated.all(trade => status_of(owls, trade) == "offered")
+  })
+}
+
+// Adds teams until two have players of one name and kind. Returns each's manager and number.
+fn find_namesakes(boss: TestClient) -> ((Manager, Int), (Manager, Int)) {
+  var seen = Map<(Text, Bool), (Manager, Int)>()
+  for i in 0..60 {
+    manager = new_manager(boss, "fan{i}", "Team {i}")
+    for at, name in manager.roster().names() {
+      if seen.get((name, at < 13)) is some(first) { return (first, (manager, at + 1)) }
+      seen[(name, at < 13)] = (manager, at + 1)
+    }
+  }
+
+  panic("no two players share a name")
+}
+
+test "a trade can't be offered or approved if it would make namesakes teammates" {
+  with_server(() => {
+    boss = commissioner()
+    ((ann, anns), (bo, bos)) = find_namesakes(boss)
+    spares = (if anns <= 13 { [1, 2, 3] } else { [14, 15, 16] }).filter(it => it != bos)
+    expect send_offer(ann.client, bo.team_id(), [(anns, spares[0])]).status() == 409
+    expect send_offer(bo.client, ann.team_id(), [(spares[0], anns)]).status() == 409
+    expect listed(ann.client).is_empty()
+
+    // Swapping the two is allowed, and an offer of one isn't an offer of the other.
+    cy = new_manager(boss, "cy", "Newts")
+    stale = accepted(cy, ann, [(spares[0], anns)])
+    complete(boss, ann, bo, [(anns, bos)])
+    expect status_of(cy, stale) == "void"
+
+    (second, rival) = (accepted(cy, bo, [(spares[1], bos)]), cy.offer(bo, [(spares[1], bos)]))
+    complete(boss, cy, ann, [(spares[0], anns)])
+    before = (cy.roster(), bo.roster())
+    refusal = boss.post("{second}/approve", "")
+    expect refusal.status() == 409 and refusal.text_at("error") == "same_name"
+    expect status_of(cy, second) == "accepted" and status_of(cy, rival) == "offered"
+    expect (cy.roster(), bo.roster()) == before
+
+    complete(boss, cy, ann, [(spares[0], anns)])
+    expect take_step(boss, second, "approve") == 200
   })
 }
