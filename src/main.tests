@@ -3,7 +3,10 @@ import server/access_test { Customer }
 import server/request_search
 import server/scenarios
 import server/two_worlds
-import ./scenes { commissioner, log_in, new_manager, send_offer, two_team_season, with_server }
+import ./scenes {
+  accepted, commissioner, complete, log_in, new_manager, send_offer, two_team_season, usual_swaps,
+  with_server,
+}
 
 // This leaves out number 1, which the access test would swap for a pitcher's.
 const lineup = `{"batting_order":[13,12,11,10,9,8,7,6,5],"rotation":[15,16]}`
@@ -53,8 +56,22 @@ test "each route keeps managers apart" with scenarios {
   ])
 }
 
+// This also has trades that everyone sees, which the access test would take for a leak.
+fn set_up_trader(name: Str) -> Customer {
+  var customer = set_up_manager(name)
+  boss = commissioner()
+  buyer = new_manager(boss, "{name}buyer", "{name} buyers")
+  seller = new_manager(boss, "{name}seller", "{name} sellers")
+  season = boss.post("/seasons", `{"rounds":1}`).int_at("season")
+  complete(boss, buyer, seller, usual_swaps)
+  _ = accepted(buyer, seller, usual_swaps)
+  expect boss.post("/seasons/{season}/end", "").status() == 200
+  customer.people.extend([buyer.client, seller.client])
+  customer
+}
+
 test "no sequence of requests breaks a rule" (seed: request_search.Seed) with scenarios {
-  request_search.run(with_league, seed, set_up_manager)
+  request_search.run(with_league, seed, set_up_trader)
 }
 
 test "until the game, not even the commissioner can tell what a manager has planned"

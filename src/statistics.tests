@@ -1,6 +1,9 @@
+import random
 import server/scenarios { TestClient }
 import ./baseball/scorebook { Club, Play, Scorebook }
-import ./scenes { League, Manager, complete, two_team_season, usual_swaps, with_server }
+import ./scenes {
+  League, Manager, commissioner, complete, new_manager, two_team_season, usual_swaps, with_server,
+}
 
 test "a season's totals agree with its play-by-play" with scenarios {
   with_server(() => {
@@ -150,5 +153,57 @@ test "a season that's ended just after a trade keeps the totals that it had" wit
     expect boss.post("/seasons/1/end", "").status() == 200
     complete(boss, ann, bo, usual_swaps)
     expect first_season(boss) == before
+  })
+}
+
+// The lines that have a game in them, without saying whether their players have left.
+fn earned(
+  manager: Manager,
+  season: Int,
+) -> (Set<(Int, Text, Batting)>, Set<(Int, Text, Pitching)>) {
+  team = checked_totals(manager, season)
+  batted = team.batters.map(it => (it.number, it.name, it.counts.value))
+  pitched = team.pitchers.map(it => (it.number, it.name, it.counts.value))
+  (Set.of(batted.filter(it => it.2.games > 0)), Set.of(pitched.filter(it => it.2.games > 0)))
+}
+
+fn everyone(managers: [Manager]) -> List<Text> {
+  managers.flat_map(it => it.roster().names()).sorted()
+}
+
+test "no mix of trades, nights and seasons changes the past or loses a player" with scenarios {
+  var rng = random.new(each(0..5))
+  with_server(() => {
+    boss = commissioner()
+    managers = ["ann", "bo", "cy"].map(name => new_manager(boss, name, name))
+    dealt = everyone(managers)
+    var season = 0, past = Map<Text, Text>()
+    for _ in 0..60 {
+      latest = boss.get("/seasons/{season}")
+      is_over = season == 0 or latest.json_at("next_night_at") == "null"
+      if season > 0 and is_over {
+        path = "/seasons/{season}/totals"
+        _ = past.get_or_insert(path, boss.get(path).body)
+      }
+
+      if season > 0 and rng.below(3) > 0 {
+        pair = rng.sample(managers, 2)
+        before = managers.map(it => earned(it, season))
+        sent = [(rng.between(1, 3), rng.between(1, 3)), (rng.between(14, 15), rng.between(14, 15))]
+        complete(boss, pair[0], pair[1], sent)
+        expect managers.map(it => earned(it, season)) == before and everyone(managers) == dealt
+      } else if is_over {
+        season = boss.post("/seasons", `{"rounds":1}`).int_at("season")
+      } else if rng.below(4) == 0 {
+        expect boss.post("/seasons/{season}/end", "").status() == 200
+      } else {
+        night = "/seasons/{season}/nights/{latest.int_at("nights_played") + 1}"
+        expect boss.post("{night}/play", "").status() == 200
+        path = "{night}/games/1/play-by-play"
+        past[path] = boss.get(path).body
+      }
+
+      for path, body in past { expect boss.get(path).body == body }
+    }
   })
 }

@@ -299,3 +299,55 @@ test "a trade can't be offered or approved if it would make namesakes teammates"
     expect take_step(boss, second, "approve") == 200
   })
 }
+
+test "of two approvals at once for one player, just one is made" {
+  with_server(() => {
+    Office { boss, owls, moles, newts } = three_teams()
+    wanted = [moles.roster().batter(7), newts.roster().batter(1)]
+    rivals = [accepted(owls, moles, usual_swaps), accepted(owls, newts, [(3, 1)])]
+    statuses =
+      simulate(only: [], () => tasks.map_index(2, i => take_step(boss, rivals[i], "approve")))
+    expect statuses.sorted() == [200, 409]
+    winner = if statuses[0] == 200 { 0 } else { 1 }
+    expect owls.roster().batter(3) == Batter { ..wanted[winner], number: 3 }
+    expect status_of(owls, rivals[1 - winner]) == "void"
+  })
+}
+
+test "a trade that races a night is wholly before it or wholly after" {
+  with_server(() => {
+    League { boss, ann, bo } = two_team_season(2)
+    (owls, moles) = (ann.roster(), bo.roster())
+    paths = ["{accepted(ann, bo, [(14, 14)])}/approve", "/seasons/1/nights/1/play"]
+    statuses = simulate(only: [], () => tasks.map_index(2, i => boss.post(paths[i], "").status()))
+    expect statuses == [200, 200]
+
+    totals = boss.get("/seasons/1/totals")
+    lines = totals.int_at("teams.0.pitchers.size")
+    expect totals.int_at("teams.1.pitchers.size") == lines
+    (for_owls, for_moles) = if lines == 10 { (owls, moles) } else { (moles, owls) }
+    story = boss.get("/seasons/1/nights/1/games/1/play-by-play")
+    expect story.contains("{for_owls.name_of(14)} starts on the mound for Owls.")
+    expect story.contains("{for_moles.name_of(14)} starts on the mound for Moles.")
+  })
+}
+
+test "whatever fails, a trade happens wholly or not at all" {
+  set_time_limit(5m)
+  with_server(() => {
+    League { boss, ann, bo } = two_team_season(4)
+    expect boss.post("/seasons/1/nights/1/play", "").status() == 200
+    (trade, rival) = (accepted(ann, bo, usual_swaps), bo.offer(ann, [(7, 1)]))
+    before = (ann.roster(), bo.roster())
+    story = boss.get("/seasons/1/nights/1/games/1/play-by-play").body
+    approval = simulate(() => boss.post("{trade}/approve", ""))
+
+    is_done = status_of(ann, trade) == "done"
+    if approval.end is :status(200) { expect is_done }
+    expect is_done or status_of(ann, trade) == "accepted"
+    expect status_of(ann, rival) == if is_done { "void" } else { "offered" }
+    expect (ann.roster(), bo.roster()) == if is_done { swapped(before.0, before.1) } else { before }
+    expect boss.get("/seasons/1/totals").body.count("traded") == if is_done { 3 } else { 0 }
+    expect boss.get("/seasons/1/nights/1/games/1/play-by-play").body == story
+  })
+}
