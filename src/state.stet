@@ -190,7 +190,7 @@ pub State is saved_state.Stored {
       games,
       scorebooks,
       totals: _,
-      trades: _,
+      trades,
     } = after
 
     by_commissioner = teams.all_changes(before.teams, (_, _, _) => tx.role >= commissioner_role)
@@ -221,6 +221,16 @@ pub State is saved_state.Stored {
     kept_fresh_start = tx.keeps_rule("a new manager starts with the standard plan", starts_afresh)
     proved require kept_fresh_start
 
+    by_consent = trades.all_changes(before.trades, (_, was, now) => match (was, now) {
+      (none, some(made)) => before.is_new_offer(made, tx.user_id)
+      (some(earlier), some(later)) => is_answer(earlier, later, tx.user_id, tx.role)
+      else => false
+    })
+
+    kept_consent =
+      tx.keeps_rule("a trade keeps its terms, and each step is its own person's", by_consent)
+    proved require kept_consent
+
     results_stand = games.all_old_rows(before.games, game => game.score is none)
       and scorebooks.all_old_rows(before.scorebooks, _ => false)
     tx.guard_rule("a game that has been played never changes", results_stand)
@@ -250,6 +260,29 @@ pub State is saved_state.Stored {
       proved require if before.is_valid() { keeps_totals(before, after) }
     }
   }
+}
+
+fn State.is_new_offer(self, trade: Trade, user_id: Str) -> Bool {
+  Offer { from, to, .. } = trade.offer
+  trade.status is :offered
+    and not trade.was_accepted
+    and from.manager == user_id
+    and @teams.get(from.team)?.manager == from.manager
+    and @teams.get(to.team)?.manager == to.manager
+}
+
+fn is_answer(was: Trade, now: Trade, user_id: Str, role: Int) -> Bool {
+  is_theirs = match (was.status, now.status) {
+    (:offered, :withdrawn) => user_id == was.offer.from.manager
+    (:offered, :declined | :accepted) => user_id == was.offer.to.manager
+    (:accepted, :vetoed | :done) => role >= commissioner_role
+    (:offered | :accepted, :void) => true
+    else => false
+  }
+
+  is_theirs
+    and now.offer == was.offer
+    and now.was_accepted == (was.was_accepted or now.status is :accepted)
 }
 
 // A game has both a score and a scorebook, which agree, or it has neither.

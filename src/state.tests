@@ -209,3 +209,64 @@ test "each night and each season keeps the players that it had" {
   expect state.roster_on("owls", 2, 1) == fresh_roster(6)
   expect state.roster_on("moles", 1, 1) == fresh_roster(9)
 }
+
+const anns_offer = Offer {
+  from: Party { team: "owls", manager: "ann", players: ["Abe Barlow"] },
+  to: Party { team: "moles", manager: "bo", players: ["Bea Cobbler"] },
+  swaps: [swaps.Swap { give: 3, get: 7 }],
+}
+
+fn trade_at(status: Status) -> Trade {
+  Trade { offer: anns_offer, status, was_accepted: status is :accepted | :vetoed | :done }
+}
+
+fn may_save(user_id: Str, was: Trade?, now: Trade?) -> Bool {
+  var before = State {}
+  before.teams.insert("owls", Team { name: "Owls", manager: "ann" })
+  before.teams.insert("moles", Team { name: "Moles", manager: "bo" })
+  if was is some(trade) { before.trades.insert("trade", trade) }
+
+  role = if user_id == "commissioner" { commissioner_role } else { 0 }
+  var after = copy before, tx = saved_state.fake_tx(user_id, Moment.epoch(), role)
+  if now is some(trade) { after.trades.put("trade", trade) } else { after.trades.remove("trade") }
+  saved_state.run_rules(before, after, edit tx)
+  tx.broken_rule is none
+}
+
+test "a trade begins as its own manager's offer to the other team's" {
+  who = each("ann", "bo", "commissioner", "")
+  status = each(Status.all)
+  expect may_save(who, none, trade_at(status)) == (who == "ann" and status is :offered)
+
+  var forged = trade_at(:offered)
+  forged.offer.from.manager = who
+  forged.offer.to.manager = who
+  expect not may_save(who, none, forged)
+}
+
+test "each step of a trade is its own person's" {
+  steps: List<(Text, Status, Status)> = [
+    ("ann", :offered, :withdrawn),
+    ("bo", :offered, :declined),
+    ("bo", :offered, :accepted),
+    ("commissioner", :accepted, :vetoed),
+    ("commissioner", :accepted, :done),
+  ]
+
+  who: Text = each("ann", "bo", "commissioner", "")
+  for was in Status.all {
+    for now in Status.all.filter(it => it != was and it is not :void) {
+      expect may_save(who, trade_at(was), trade_at(now)) == steps.has((who, was, now))
+    }
+  }
+
+  expect not may_save(who, trade_at(:done), Trade { ..trade_at(:done), status: :void })
+}
+
+test "a trade is never reworded or removed, or made public before it's accepted" {
+  var reworded = trade_at(:accepted)
+  reworded.offer.swaps = [swaps.Swap { give: 3, get: 13 }]
+  expect not may_save("bo", trade_at(:offered), reworded)
+  expect not may_save("ann", trade_at(:offered), none)
+  expect not may_save("bo", trade_at(:offered), Trade { ..trade_at(:declined), was_accepted: true })
+}
