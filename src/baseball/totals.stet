@@ -66,7 +66,11 @@ pub fn Totals.pitcher(self, number: PitcherNumber) -> edit Pitching {
 // Sets aside the lines of the players who are leaving this roster, if they have a game in them, and
 // starts whoever takes their numbers at zero.
 pub fn Totals.close_lines(edit self, roster: Roster, leaving: [Number]) {
+  claim @closes_lines(old self, roster, leaving)
+
   for number in 1..batter_count + 1 {
+    invariant @closes_batters(old self, roster, leaving, number)
+
     if not leaving.has(number) { continue }
     counts = replace(edit @batter(number), Batting {})
     if counts.games > 0 {
@@ -75,6 +79,8 @@ pub fn Totals.close_lines(edit self, roster: Roster, leaving: [Number]) {
   }
 
   for number in batter_count + 1..players.roster_size + 1 {
+    invariant @closes_pitchers(old self, roster, leaving, number)
+
     if not leaving.has(number) { continue }
     counts = replace(edit @pitcher(number), Pitching {})
     if counts.games > 0 {

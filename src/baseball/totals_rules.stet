@@ -1,5 +1,5 @@
-// What each of the totals counts, for the claims on `add_game`. These call none of the code that
-// adds them up.
+// What each of the totals counts, for the claims on `add_game` and `close_lines`. These call none
+// of the code that adds them up.
 part of totals
 
 pub type BattingStat =
@@ -47,6 +47,8 @@ pub spec fn Totals.adds_game(self, before: Totals, book: Scorebook, club: Club) 
       }
     })
     and @runs_allowed() == before.runs_allowed() + runs_against(book.halves, club)
+    and @traded_batters == before.traded_batters
+    and @traded_pitchers == before.traded_pitchers
 }
 
 spec fn Totals.adds_batting(self, before: Totals, events: [Event], club: Club) -> Bool {
@@ -178,3 +180,76 @@ spec fn Totals.pitched(self, number: PitcherNumber, stat: PitchingStat) -> Int {
 }
 
 spec fn Totals.runs_allowed(self) -> Int { @pitching.sum(line => line.runs) }
+
+// Whether the leavers' numbers start again from zero, and their lines that have a game in them now
+// follow the other traded ones, by number.
+pub spec fn Totals.closes_lines(self, before: Totals, roster: Roster, leaving: [Number]) -> Bool {
+  opaque
+
+  @closes_batters(before, roster, leaving, 14) and @closes_pitchers(before, roster, leaving, 23)
+}
+
+spec fn Totals.closes_batters(
+  self,
+  before: Totals,
+  roster: Roster,
+  leaving: [Number],
+  below: Int,
+) -> Bool {
+  @traded_batters == before.batters_gone(roster, leaving, below) and every number: BatterNumber {
+    @batting[number - 1]
+      == if number < below and leaving.has(number) {
+        Batting {}
+      } else {
+        before.batting[number - 1]
+      }
+  }
+}
+
+spec fn Totals.batters_gone(self, roster: Roster, leaving: [Number], below: Int) -> [TradedBatter] {
+  number = below - 1
+  if number < 1 or number > 13 { return @traded_batters }
+  line = TradedBatter {
+    number,
+    name: roster.batters[number - 1].name,
+    counts: @batting[number - 1],
+  }
+
+  earlier = @batters_gone(roster, leaving, number)
+  if leaving.has(number) and line.counts.games > 0 { earlier + [line] } else { earlier }
+}
+
+spec fn Totals.closes_pitchers(
+  self,
+  before: Totals,
+  roster: Roster,
+  leaving: [Number],
+  below: Int,
+) -> Bool {
+  @traded_pitchers == before.pitchers_gone(roster, leaving, below) and every number: PitcherNumber {
+    @pitching[number - 14]
+      == if number < below and leaving.has(number) {
+        Pitching {}
+      } else {
+        before.pitching[number - 14]
+      }
+  }
+}
+
+spec fn Totals.pitchers_gone(
+  self,
+  roster: Roster,
+  leaving: [Number],
+  below: Int,
+) -> [TradedPitcher] {
+  number = below - 1
+  if number < 14 or number > 22 { return @traded_pitchers }
+  line = TradedPitcher {
+    number,
+    name: roster.pitchers[number - 14].name,
+    counts: @pitching[number - 14],
+  }
+
+  earlier = @pitchers_gone(roster, leaving, number)
+  if leaving.has(number) and line.counts.games > 0 { earlier + [line] } else { earlier }
+}
