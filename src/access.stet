@@ -71,14 +71,25 @@ fn may_see(viewer: Viewer, trade: Trade) -> Bool {
   trade.was_accepted or viewer.id == trade.offer.from.manager or viewer.id == trade.offer.to.manager
 }
 
+spec fn is_known_to(trade: Trade, member: Text) -> Bool {
+  trade.was_accepted or [trade.offer.from.manager, trade.offer.to.manager].has(member)
+}
+
 // A trade that the viewer may not see is refused as if there were none.
 pub fn visible_trade(state: State, viewer: Viewer, id: Str) -> Trade {
+  claim succeeds == (state.trades.row(id) is some(saved) and is_known_to(saved, viewer.id))
+  claim if succeeds { state.trades.row(id) == result }
+
   if state.trades.get(id) is some(trade) and may_see(viewer, trade) { return trade }
   fail error.not_found()
 }
 
 // Returns each with its id, newest first.
 pub fn visible_trades(state: State, viewer: Viewer) -> List<(Text, Trade)> {
+  claim every (id, trade) in result {
+    state.trades.row(id) == trade and is_known_to(trade, viewer.id)
+  }
+
   var visible = List<(Text, Trade)>()
   for row in state.trades.all().reversed() {
     trade = row.value()

@@ -1,5 +1,5 @@
-// What a change may do to the rosters and the totals. `State.rules` proves these of every change.
-// Nothing here runs.
+// What a change may do to the rosters and the totals. `State.rules` proves these of every change
+// but a trade's approval, which trade_rules.stet covers. Nothing here runs.
 part of state
 
 // Fatigue changes only when a team's season begins, or one of its nights is played.

@@ -1,6 +1,6 @@
 // The stored data, and the rules that it follows. Rows are kept in memory, and each change is
 // synced to a log on disk before its response is sent.
-part change_rules, valid_state
+part change_rules, trade_rules, valid_state
 
 import unicode
 import server/private_rows { Private }
@@ -9,7 +9,7 @@ import server/store
 import ./baseball/plan { Plan }
 import ./baseball/players { Number, Roster }
 import ./baseball/scorebook { Club, Score, Scorebook }
-import ./baseball/swaps { Swaps }
+import ./baseball/swaps { Rosters, Swaps }
 import ./baseball/totals { Totals }
 
 pub const commissioner_role = 1
@@ -256,8 +256,19 @@ pub State is saved_state.Stored {
       proved require if before.is_valid() { scores_match }
       proved require if before.is_valid() { in_order }
       proved require if before.is_valid() { nights_match }
-      proved require if before.is_valid() { carries_fatigue(before, after) }
-      proved require if before.is_valid() { keeps_totals(before, after) }
+      proved require if before.is_valid() {
+        makes_trade(before, after) or carries_fatigue(before, after)
+      }
+
+      proved require if before.is_valid() {
+        makes_trade(before, after) or keeps_totals(before, after)
+      }
+
+      proved require makes_trade(before, after)
+        or identical(after.former_rosters, before.former_rosters)
+      proved require carries_out_trades(before, after)
+      proved require offers_name_their_players(before, after)
+      proved require voids_overtaken_trades(before, after)
     }
   }
 }

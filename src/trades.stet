@@ -7,7 +7,10 @@ import ./access
 import ./baseball/players { Number, Roster }
 import ./baseball/swaps { Rosters, Swaps }
 import ./games { TeamLabel }
-import ./state { database, Offer, Party, State, Status, Trade, Trades }
+import ./state {
+  database, Offer, Party, State, Status, Trade, Trades, are_voided, has_same_games_and_plans,
+  has_traded, is_bystander, keeps_record,
+}
 
 pub fn add_routes(edit router: http.Router<Text>) {
   router.read("GET /trades", list)
@@ -128,6 +131,11 @@ fn answer(caller: SignedIn<Text>, request: Request, id: Str, step: Step) -> Resp
 }
 
 fn move_players(edit state: State, offer: Offer) {
+  claim if succeeds { has_traded(old state, state, offer) }
+  claim if succeeds {
+    are_voided((old state).trades, state.trades, other => other.overlaps(offer))
+  }
+
   rosters = rosters_after(state, offer)
   replace_players(edit state, offer.from.team, offer.swaps.map(swap => swap.give), rosters.ours)
   replace_players(edit state, offer.to.team, offer.swaps.map(swap => swap.get), rosters.theirs)
@@ -135,6 +143,14 @@ fn move_players(edit state: State, offer: Offer) {
 
 // Does one team's half of a trade.
 fn replace_players(edit state: State, team: Str, leaving: [Number], roster: Roster) {
+  proved require state.rosters.row(team) is not none
+  claim state.rosters.row(team) == roster and keeps_record(old state, state, team, leaving)
+  claim has_same_games_and_plans(old state, state)
+  claim every other: Text { other == team or is_bystander(old state, state, other) }
+  claim are_voided((old state).trades, state.trades, offer => any number in leaving {
+    offer.has_player(team, number)
+  })
+
   if state.season_under_way() is not none {
     season = state.seasons.size()
     var totals = state.totals_of(season, team)
@@ -148,7 +164,25 @@ fn replace_players(edit state: State, team: Str, leaving: [Number], roster: Rost
 
 // Voids those of a team's open trades that are affected.
 pub fn void_trades(edit trades: Trades, team: Str, is_affected: pure fn(Offer) -> Bool) {
-  for id in trades.all_with_key(it => it.open, team).keys() {
+  claim are_voided(
+    old trades,
+    trades,
+    offer => (offer.from.team == team or offer.to.team == team) and is_affected(offer),
+  )
+
+  ids = trades.all_with_key(it => it.open, team).keys()
+  for done, id in ids {
+    invariant trades.has_same_origin(old trades)
+    invariant every other: Text {
+      if ids[..done].has(other)
+          and (old trades).row(other) is some(was)
+          and is_affected(was.offer) {
+        trades.row(other) == Trade { ..was, status: :void }
+      } else {
+        identical(trades.row(other), (old trades).row(other))
+      }
+    }
+
     trade = trades.get(id) else panic("the index has it")
     if is_affected(trade.offer) { trades.put(id, Trade { ..trade, status: :void }) }
   }
