@@ -5,36 +5,12 @@ It runs in an empty folder, with the program's path in PROGRAM, a free port in P
 port's address in URL.
 """
 import json
-import os
-import subprocess
 import time
 import urllib.error
-import urllib.request
+
+from league_client import call, start, token_from, trade
 
 TEAMS, ROUNDS, NIGHTS = 64, 5, 315
-PASSWORD = "a long password"
-
-
-def start():
-    settings = {"COMMISSIONER_NAME": "kenesaw", "COMMISSIONER_PASSWORD": PASSWORD}
-    server = subprocess.Popen([os.environ["PROGRAM"]], env=os.environ | settings, stdout=subprocess.PIPE)
-    assert server.stdout.readline().startswith(b"ready")
-    return server
-
-
-def call(token, method, path, body=None):
-    headers = {"content-type": "application/json"}
-    if token:
-        headers["authorization"] = f"Bearer {token}"
-    data = None if body is None else json.dumps(body).encode()
-    request = urllib.request.Request(os.environ["URL"].rstrip("/") + path, data, headers, method=method)
-    with urllib.request.urlopen(request, timeout=60) as reply:
-        is_json = reply.headers.get_content_type() == "application/json"
-        return json.load(reply) if is_json else reply.read().decode()
-
-
-def token_from(path, name):
-    return call(None, "POST", path, {"name": name, "password": PASSWORD})["token"]
 
 
 def add_team(boss, number):
@@ -46,6 +22,7 @@ def add_team(boss, number):
     rare = {"action": "pinch_run", "bring_in": 13, "when": when | {"facing": "left", "replacing": 1}}
     instructions = [rare] * (100 - len(standard)) + standard
     call(manager, "PUT", f"/teams/{team['id']}/instructions", {"instructions": instructions})
+    return manager, team["id"]
 
 
 def check_league_is_full(boss):
@@ -57,9 +34,19 @@ def check_league_is_full(boss):
         raise AssertionError("one team too many was added")
 
 
-def play(boss, first, last):
+def trade_five(boss, teams, night):
+    (manager, _), (other_manager, other_team) = teams[night % TEAMS], teams[(night + 7) % TEAMS]
+    try:
+        trade(boss, manager, other_manager, other_team, [(1, 2), (5, 13), (9, 9), (14, 15), (22, 18)])
+    except urllib.error.HTTPError as refusal:
+        # Names are drawn at random, so some trades would bring namesakes together.
+        assert json.load(refusal)["error"] == "same_name"
+
+
+def play(boss, teams, first, last):
     for night in range(first, last + 1):
         assert len(call(boss, "POST", f"/seasons/1/nights/{night}/play")["games"]) == TEAMS // 2
+        trade_five(boss, teams, night)
 
 
 def check_books(boss):
@@ -77,23 +64,26 @@ def check_books(boss):
 server = start()
 try:
     boss = token_from("/login", "kenesaw")
-    for number in range(TEAMS):
-        add_team(boss, number)
+    teams = [add_team(boss, number) for number in range(TEAMS)]
     check_league_is_full(boss)
 
     # The first night is half a day away, so that the clock doesn't play it before this script does.
     hour = (time.gmtime().tm_hour + 12) % 24
     assert call(boss, "POST", "/seasons", {"rounds": ROUNDS, "hour": hour})["nights"] == NIGHTS
-    play(boss, 1, NIGHTS // 2)
+    play(boss, teams, 1, NIGHTS // 2)
 
     before = call(boss, "GET", "/seasons/1/standings")
+    games = [f"/seasons/1/nights/{NIGHTS // 2}/games/{n + 1}/play-by-play" for n in range(TEAMS // 2)]
+    stories = [call(boss, "GET", game) for game in games]
     server.kill()
     server.wait()
     server = start()
     assert call(boss, "GET", "/seasons/1/standings") == before
 
-    play(boss, NIGHTS // 2 + 1, NIGHTS)
+    play(boss, teams, NIGHTS // 2 + 1, NIGHTS)
     check_books(boss)
+    assert len(call(boss, "GET", "/trades")["trades"]) > NIGHTS // 2
+    assert [call(boss, "GET", game) for game in games] == stories
     server.terminate()
     assert server.wait(60) == 0
 finally:

@@ -1,0 +1,37 @@
+"""Starts the built server and calls it, for the scripts in this folder."""
+import json
+import os
+import subprocess
+import urllib.request
+
+PASSWORD = "a long password"
+
+
+def start():
+    settings = {"COMMISSIONER_NAME": "kenesaw", "COMMISSIONER_PASSWORD": PASSWORD}
+    server = subprocess.Popen([os.environ["PROGRAM"]], env=os.environ | settings, stdout=subprocess.PIPE)
+    assert server.stdout.readline().startswith(b"ready")
+    return server
+
+
+def call(token, method, path, body=None, as_text=False):
+    headers = {"content-type": "application/json"}
+    if token:
+        headers["authorization"] = f"Bearer {token}"
+    data = None if body is None else json.dumps(body).encode()
+    request = urllib.request.Request(os.environ["URL"].rstrip("/") + path, data, headers, method=method)
+    with urllib.request.urlopen(request, timeout=60) as reply:
+        is_json = reply.headers.get_content_type() == "application/json"
+        return json.load(reply) if is_json and not as_text else reply.read().decode()
+
+
+def token_from(path, name):
+    return call(None, "POST", path, {"name": name, "password": PASSWORD})["token"]
+
+
+def trade(boss, manager, other_manager, other_team, swaps):
+    """Offers, accepts and approves a trade. Each swap is the number to give and the number to get."""
+    offer = {"to": other_team, "swaps": [{"give": give, "get": get} for give, get in swaps]}
+    path = "/trades/" + call(manager, "POST", "/trades", offer)["id"]
+    call(other_manager, "POST", f"{path}/accept")
+    assert call(boss, "POST", f"{path}/approve")["status"] == "done"
