@@ -68,11 +68,14 @@ pub fn own_team(state: State, viewer: Viewer) -> Text {
 }
 
 fn may_see(viewer: Viewer, trade: Trade) -> Bool {
-  trade.was_accepted or viewer.id == trade.offer.from.manager or viewer.id == trade.offer.to.manager
+  trade.stage is :accepted | :vetoed | :done
+    or viewer.id == trade.offer.from.manager
+    or viewer.id == trade.offer.to.manager
 }
 
 spec fn is_known_to(trade: Trade, member: Text) -> Bool {
-  trade.was_accepted or [trade.offer.from.manager, trade.offer.to.manager].has(member)
+  trade.stage is not :offered | :withdrawn | :declined
+    or [trade.offer.from.manager, trade.offer.to.manager].has(member)
 }
 
 // A trade that the viewer may not see is refused as if there were none.

@@ -69,37 +69,19 @@ pub type GameKey = (Int, Int, Int)
 pub data Game { away: Text, home: Text, score: Score? = none }
 pub type Games = store.Table<GameKey, Game>
 
-// One side of an offer as it was when the offer was made, with its player's name for each swap.
-pub data Party { team: Text, manager: Text, players: List<Text> }
+// `turnover` was that of the player's shirt, so it tells them from whoever wears it later.
+pub data OfferedPlayer { name: Text, turnover: Int }
+
+// One side of an offer as it was when the offer was made, with its player for each swap.
+pub data Party { team: Text, manager: Text, players: List<OfferedPlayer> }
 
 pub data Offer { from: Party, to: Party, swaps: Swaps }
   where from.team != to.team, from.players.size == swaps.size, to.players.size == swaps.size
 
-// Whether this is an offer to trade the player who wears this number for this team.
-pub fn Offer.moves(self, team: Str, number: Number) -> Bool {
-  (team == @from.team and @swaps.any(swap => swap.give == number))
-    or (team == @to.team and @swaps.any(swap => swap.get == number))
-}
-
 pub type Status = offered | withdrawn | declined | accepted | vetoed | done | void
 
-pub data Trade { offer: Offer, status: Status = :offered, was_accepted: Bool = false }
-
-pub fn Trade.is_open(self) -> Bool { @status is :offered | :accepted }
-
-// Each team's open trades.
-pub data TradeIndexes { open: store.Index<Text> }
-
-pub TradeIndexes is store.Indexes<Text, Trade> {
-  fn add_keys(edit self, _id: Text, trade: Trade) {
-    if trade.is_open() {
-      @open.add(trade.offer.from.team)
-      @open.add(trade.offer.to.team)
-    }
-  }
-}
-
-pub type Trades = store.Table<Text, Trade, store.InMemory, TradeIndexes>
+// `stage` is where its last step left it. `State.status_of` says whether it's void.
+pub data Trade { offer: Offer, stage: Status = :offered } where stage is not :void
 
 pub type State {
   pub teams: store.Table<Text, Team, store.InMemory, TeamIndexes> = store.Table(),
@@ -116,7 +98,10 @@ pub type State {
   // By season and team. Each game is added in the change that saves its scorebook.
   pub totals: store.Table<(Int, Text), Totals> = store.Table(),
   // Oldest first. Routes read these through access.stet, since not all are for everyone.
-  pub trades: Trades = store.Table(),
+  pub trades: store.Table<Text, Trade> = store.Table(),
+  // By team and shirt number, how often that shirt has had a new player or a new manager. Adding to
+  // one voids its player's offers without touching them, so no pile of offers can hold that up.
+  pub turnovers: store.Table<(Text, Int), Int> = store.Table(),
 }
 
 pub State is store.Tables
@@ -172,6 +157,39 @@ pub fn State.next_night(self) -> (Int, Int) {
   (@seasons.size(), season.nights_played + 1)
 }
 
+// A shirt has no row until its first turnover.
+pub fn State.turnover(self, team_id: Str, number: Number) -> Int {
+  @turnovers.get((team_id, number)) else 0
+}
+
+// Voids the open trades of the team's players whose numbers are affected.
+pub fn State.void_trades(edit self, team_id: Str, is_affected: pure fn(Number) -> Bool) {
+  claim identical(self, State { ..old self, turnovers: @turnovers })
+  claim every team: Text {
+    turns_over(old self, self, team, it => team == team_id and is_affected(it))
+  }
+
+  for number in 1..players.roster_size + 1 {
+    invariant every team: Text {
+      turns_over(old self, self, team, it => team == team_id and it < number and is_affected(it))
+    }
+
+    if is_affected(number) {
+      @turnovers.put((team_id, number), @turnover(team_id, number) + 1)
+    }
+  }
+}
+
+pub fn State.status_of(self, trade: Trade) -> Status {
+  Offer { from, to, .. } = trade.offer
+  is_current = every i, swap in trade.offer.swaps {
+    from.players[i].turnover == @turnover(from.team, swap.give)
+      and to.players[i].turnover == @turnover(to.team, swap.get)
+  }
+
+  if trade.stage is :offered | :accepted and not is_current { :void } else { trade.stage }
+}
+
 pub const database = saved_state.Database<State>.new()
 
 pub State is saved_state.Stored {
@@ -191,6 +209,7 @@ pub State is saved_state.Stored {
       scorebooks,
       totals: _,
       trades,
+      turnovers: _,
     } = after
 
     by_commissioner = teams.all_changes(before.teams, (_, _, _) => tx.role >= commissioner_role)
@@ -223,7 +242,7 @@ pub State is saved_state.Stored {
 
     by_consent = trades.all_changes(before.trades, (_, was, now) => match (was, now) {
       (none, some(made)) => before.is_new_offer(made, tx.user_id)
-      (some(earlier), some(later)) => is_answer(earlier, later, tx.user_id, tx.role)
+      (some(earlier), some(later)) => before.is_answer(earlier, later, tx.user_id, tx.role)
       else => false
     })
 
@@ -268,32 +287,28 @@ pub State is saved_state.Stored {
         or identical(after.former_rosters, before.former_rosters)
       proved require carries_out_trades(before, after)
       proved require offers_name_their_players(before, after)
-      proved require voids_overtaken_trades(before, after)
+      proved require counts_turnovers(before, after)
     }
   }
 }
 
 fn State.is_new_offer(self, trade: Trade, user_id: Str) -> Bool {
   Offer { from, to, .. } = trade.offer
-  trade.status is :offered
-    and not trade.was_accepted
+  trade.stage is :offered
     and from.manager == user_id
     and @teams.get(from.team)?.manager == from.manager
     and @teams.get(to.team)?.manager == to.manager
 }
 
-fn is_answer(was: Trade, now: Trade, user_id: Str, role: Int) -> Bool {
-  is_theirs = match (was.status, now.status) {
+fn State.is_answer(self, was: Trade, now: Trade, user_id: Str, role: Int) -> Bool {
+  is_theirs = match (@status_of(was), now.stage) {
     (:offered, :withdrawn) => user_id == was.offer.from.manager
     (:offered, :declined | :accepted) => user_id == was.offer.to.manager
     (:accepted, :vetoed | :done) => role >= commissioner_role
-    (:offered | :accepted, :void) => true
     else => false
   }
 
-  is_theirs
-    and now.offer == was.offer
-    and now.was_accepted == (was.was_accepted or now.status is :accepted)
+  is_theirs and now.offer == was.offer
 }
 
 // A game has both a score and a scorebook, which agree, or it has neither.

@@ -211,19 +211,28 @@ test "each night and each season keeps the players that it had" {
 }
 
 const anns_offer = Offer {
-  from: Party { team: "owls", manager: "ann", players: ["Abe Barlow"] },
-  to: Party { team: "moles", manager: "bo", players: ["Bea Cobbler"] },
+  from: Party {
+    team: "owls",
+    manager: "ann",
+    players: [OfferedPlayer { name: "Abe Barlow", turnover: 0 }],
+  },
+  to: Party {
+    team: "moles",
+    manager: "bo",
+    players: [OfferedPlayer { name: "Bea Cobbler", turnover: 1 }],
+  },
   swaps: [swaps.Swap { give: 3, get: 7 }],
 }
 
-fn trade_at(status: Status) -> Trade {
-  Trade { offer: anns_offer, status, was_accepted: status is :accepted | :vetoed | :done }
-}
+const stages = Status.all.filter(it => it is not :void)
+
+fn trade_at(stage: Status) -> Trade { Trade { offer: anns_offer, stage } }
 
 fn may_save(user_id: Str, was: Trade?, now: Trade?) -> Bool {
   var before = State {}
   before.teams.insert("owls", Team { name: "Owls", manager: "ann" })
   before.teams.insert("moles", Team { name: "Moles", manager: "bo" })
+  before.turnovers.put(("moles", 7), 1)
   if was is some(trade) { before.trades.insert("trade", trade) }
 
   role = if user_id == "commissioner" { commissioner_role } else { 0 }
@@ -235,7 +244,7 @@ fn may_save(user_id: Str, was: Trade?, now: Trade?) -> Bool {
 
 test "a trade begins as its own manager's offer to the other team's" {
   who = each("ann", "bo", "commissioner", "")
-  status = each(Status.all)
+  status = each(stages)
   expect may_save(who, none, trade_at(status)) == (who == "ann" and status is :offered)
 
   var forged = trade_at(:offered)
@@ -254,19 +263,24 @@ test "each step of a trade is its own person's" {
   ]
 
   who: Text = each("ann", "bo", "commissioner", "")
-  for was in Status.all {
-    for now in Status.all.filter(it => it != was and it is not :void) {
+  for was in stages {
+    for now in stages.filter(it => it != was) {
       expect may_save(who, trade_at(was), trade_at(now)) == steps.has((who, was, now))
     }
   }
-
-  expect not may_save(who, trade_at(:done), Trade { ..trade_at(:done), status: :void })
 }
 
-test "a trade is never reworded or removed, or made public before it's accepted" {
+test "a void trade goes no further" {
+  (who, was, now) =
+    each(("bo", Status.offered, Status.accepted), ("commissioner", :accepted, :done))
+  var stale = trade_at(was)
+  stale.offer.to.players[0].turnover = 0
+  expect not may_save(who, stale, Trade { ..stale, stage: now })
+}
+
+test "a trade is never reworded or removed" {
   var reworded = trade_at(:accepted)
   reworded.offer.swaps = [swaps.Swap { give: 3, get: 13 }]
   expect not may_save("bo", trade_at(:offered), reworded)
   expect not may_save("ann", trade_at(:offered), none)
-  expect not may_save("bo", trade_at(:offered), Trade { ..trade_at(:declined), was_accepted: true })
 }

@@ -11,7 +11,6 @@ import ./baseball/draft
 import ./baseball/plan
 import ./baseball/players { Roster }
 import ./state { database, max_teams, State, Team, TeamName, visible_part }
-import ./trades
 
 pub fn add_routes(edit router: http.Router<Text>) {
   router.read("GET /teams", list)
@@ -79,7 +78,7 @@ fn hand_over(caller: Staff<Text>, request: Request, id: Str, new: NewManager) ->
       team.manager = manager.id
       state.teams.put(id, team)
       state.plans.put(id, Private(id, plan.standard()))
-      trades.void_trades(edit state.trades, id, _ => true)
+      state.void_trades(id, _ => true)
     }
 
     http.json_of(200, reply(tx.members, id, team))

@@ -3,7 +3,7 @@
 part of state
 
 spec fn approves(before: State, after: State, id: Text) -> Bool {
-  after.trades.row(id)?.status is some(:done) and before.trades.row(id)?.status is not some(:done)
+  after.trades.row(id)?.stage is some(:done) and before.trades.row(id)?.stage is not some(:done)
 }
 
 spec fn makes_trade(before: State, after: State) -> Bool {
@@ -27,6 +27,8 @@ pub spec fn has_traded(before: State, after: State, offer: Offer) -> Bool {
     and now.have_same_people(was)
     and keeps_record(before, after, from, offer.swaps.map(swap => swap.give))
     and keeps_record(before, after, to, offer.swaps.map(swap => swap.get))
+    and turns_over(before, after, from, number => offer.has_player(from, number))
+    and turns_over(before, after, to, number => offer.has_player(to, number))
     and has_same_games_and_plans(before, after)
     and every team: Text {
       team == from or team == to or is_bystander(before, after, team)
@@ -87,6 +89,7 @@ pub spec fn has_same_games_and_plans(before: State, after: State) -> Bool {
 
 pub spec fn is_bystander(before: State, after: State, team: Text) -> Bool {
   after.rosters.row(team) == before.rosters.row(team)
+    and turns_over(before, after, team, _ => false)
     and (every season: Int {
       after.totals.row((season, team)) == before.totals.row((season, team))
     })
@@ -100,44 +103,56 @@ spec fn offers_name_their_players(before: State, after: State) -> Bool {
   every id: Text {
     if before.trades.row(id) is none and after.trades.row(id)?.offer is some(offer) {
       after.rosters_in(offer) is some(rosters) and every i, swap in offer.swaps {
-        offer.from.players[i] == rosters.ours.name_of(swap.give)
-          and offer.to.players[i] == rosters.theirs.name_of(swap.get)
+        offer.from.players[i].name == rosters.ours.name_of(swap.give)
+          and offer.from.players[i].turnover == after.turnover(offer.from.team, swap.give)
+          and offer.to.players[i].name == rosters.theirs.name_of(swap.get)
+          and offer.to.players[i].turnover == after.turnover(offer.to.team, swap.get)
       }
     }
   }
 }
 
-// No trade stays open once it's overtaken, and none is voided otherwise.
-spec fn voids_overtaken_trades(before: State, after: State) -> Bool {
-  every id: Text {
-    if before.trades.row(id) is some(was) and after.trades.row(id) is some(now) {
-      (if now.status is :offered | :accepted { not is_overtaken(before, after, was.offer) })
-        and if now.status is :void and was.status is not :void {
-          is_overtaken(before, after, was.offer)
-        }
-    }
+spec fn counts_turnovers(before: State, after: State) -> Bool {
+  every team: Text {
+    turns_over(before, after, team, number => is_upset(before, after, team, number))
   }
 }
 
-// One of the offer's teams has changed hands, or one of its players has been traded.
+// So an open trade becomes void just when one of its players is upset, and then it stays void.
+pub proof fn is_voided_for_good(before: State, after: State, trade: Trade) {
+  require counts_turnovers(before, after), before.has_seen(trade.offer)
+  claim after.has_seen(trade.offer)
+  claim if before.status_of(trade) is :offered | :accepted
+      and is_overtaken(before, after, trade.offer) {
+    after.status_of(trade) is :void
+  } else {
+    after.status_of(trade) == before.status_of(trade)
+  }
+}
+
+// None of the offer's turnovers is still to come. That's so of a new offer, and it stays so.
+spec fn State.has_seen(self, offer: Offer) -> Bool {
+  every i, swap in offer.swaps {
+    offer.from.players[i].turnover <= @turnover(offer.from.team, swap.give)
+      and offer.to.players[i].turnover <= @turnover(offer.to.team, swap.get)
+  }
+}
+
 spec fn is_overtaken(before: State, after: State, offer: Offer) -> Bool {
-  changes_hands(before, after, offer.from.team)
-    or changes_hands(before, after, offer.to.team)
+  any swap in offer.swaps {
+    is_upset(before, after, offer.from.team, swap.give)
+      or is_upset(before, after, offer.to.team, swap.get)
+  }
+}
+
+// The team has changed hands, or its player with this number has been traded.
+spec fn is_upset(before: State, after: State, team: Text, number: Number) -> Bool {
+  (before.teams.row(team) is some(was) and after.teams.row(team)?.manager != was.manager)
     or any id: Text {
       approves(before, after, id)
         and after.trades.row(id) is some(made)
-        and offer.overlaps(made.offer)
+        and made.offer.has_player(team, number)
     }
-}
-
-spec fn changes_hands(before: State, after: State, team: Text) -> Bool {
-  before.teams.row(team) is some(was) and after.teams.row(team)?.manager != was.manager
-}
-
-pub spec fn Offer.overlaps(self, other: Offer) -> Bool {
-  any swap in other.swaps {
-    @has_player(other.from.team, swap.give) or @has_player(other.to.team, swap.get)
-  }
 }
 
 pub spec fn Offer.has_player(self, team: Text, number: Number) -> Bool {
@@ -146,15 +161,14 @@ pub spec fn Offer.has_player(self, team: Text, number: Number) -> Bool {
   }
 }
 
-// Just the open trades that are affected have been voided.
-pub spec fn are_voided(before: Trades, after: Trades, is_affected: fn(Offer) -> Bool) -> Bool {
-  after.has_same_origin(before) and every id: Text {
-    if before.row(id) is some(was)
-        and was.status is :offered | :accepted
-        and is_affected(was.offer) {
-      after.row(id) == Trade { ..was, status: :void }
-    } else {
-      identical(after.row(id), before.row(id))
-    }
+pub spec fn turns_over(
+  before: State,
+  after: State,
+  team: Text,
+  is_affected: fn(Number) -> Bool,
+) -> Bool {
+  every number: Number {
+    after.turnover(team, number)
+      == before.turnover(team, number) + scorebook.one_if(is_affected(number))
   }
 }

@@ -8,8 +8,8 @@ import ./baseball/players { Number, Roster }
 import ./baseball/swaps { Rosters, Swaps }
 import ./games { TeamLabel }
 import ./state {
-  database, Offer, Party, State, Status, Trade, Trades, are_voided, has_same_games_and_plans,
-  has_traded, is_bystander, keeps_record,
+  database, Offer, Party, State, Status, Trade, OfferedPlayer, has_same_games_and_plans, has_traded,
+  is_bystander, keeps_record, turns_over,
 }
 
 pub fn add_routes(edit router: http.Router<Text>) {
@@ -36,12 +36,12 @@ fn reply(state: State, id: Str, trade: Trade) -> TradeReply {
   offer = trade.offer
   TradeReply {
     id,
-    status: trade.status,
+    status: state.status_of(trade),
     from: games.label(state, offer.from.team),
     to: games.label(state, offer.to.team),
     swaps: List.filled_by(offer.swaps.size, i => SwapReply {
-      give: Shirt { number: offer.swaps[i].give, name: offer.from.players[i] },
-      get: Shirt { number: offer.swaps[i].get, name: offer.to.players[i] },
+      give: Shirt { number: offer.swaps[i].give, name: offer.from.players[i].name },
+      get: Shirt { number: offer.swaps[i].get, name: offer.to.players[i].name },
     }),
   }
 }
@@ -76,10 +76,9 @@ fn make_offer(caller: SignedIn<Text>, request: Request, new: NewOffer) -> Respon
       fail error.conflict("Both teams must be in the season under way.", code: "not_in_season")
     }
 
-    (ours, theirs) = (state.roster(from), state.roster(new.to))
     offer = Offer {
-      from: party(state, from, new.swaps.map(swap => copy ours.name_of(swap.give))),
-      to: party(state, new.to, new.swaps.map(swap => copy theirs.name_of(swap.get))),
+      from: party(state, from, new.swaps.map(swap => swap.give)),
+      to: party(state, new.to, new.swaps.map(swap => swap.get)),
       swaps: new.swaps,
     }
 
@@ -90,8 +89,14 @@ fn make_offer(caller: SignedIn<Text>, request: Request, new: NewOffer) -> Respon
   })
 }
 
-fn party(state: State, team: Str, take players: List<Text>) -> Party {
-  Party { team, manager: state.team(team).manager, players }
+fn party(state: State, team: Str, numbers: [Number]) -> Party {
+  roster = state.roster(team)
+  offered = numbers.map(number => OfferedPlayer {
+    name: roster.name_of(number),
+    turnover: state.turnover(team, number),
+  })
+
+  Party { team, manager: state.team(team).manager, players: offered }
 }
 
 // Fails if the trade would leave two teammates with one name.
@@ -118,12 +123,12 @@ Step is Json
 fn answer(caller: SignedIn<Text>, request: Request, id: Str, step: Step) -> Response {
   database.write(request, caller, (state, tx) => {
     var trade = access.trade_to_answer(state, tx, id, step.who)
-    if trade.status != step.from {
-      fail error.conflict("The trade is {trade.status}, and not {step.from}.", code: "wrong_status")
+    status = state.status_of(trade)
+    if status != step.from {
+      fail error.conflict("The trade is {status}, and not {step.from}.", code: "wrong_status")
     }
 
-    trade.status = step.to
-    if step is :accept { trade.was_accepted = true }
+    trade.stage = step.to
     state.trades.put(id, trade)
     if step is :approve { move_players(edit state, trade.offer) }
     http.json_of(200, reply(state, id, trade))
@@ -132,9 +137,6 @@ fn answer(caller: SignedIn<Text>, request: Request, id: Str, step: Step) -> Resp
 
 fn move_players(edit state: State, offer: Offer) {
   claim if succeeds { has_traded(old state, state, offer) }
-  claim if succeeds {
-    are_voided((old state).trades, state.trades, other => other.overlaps(offer))
-  }
 
   rosters = rosters_after(state, offer)
   replace_players(edit state, offer.from.team, offer.swaps.map(swap => swap.give), rosters.ours)
@@ -147,9 +149,7 @@ fn replace_players(edit state: State, team: Str, leaving: [Number], roster: Rost
   claim state.rosters.row(team) == roster and keeps_record(old state, state, team, leaving)
   claim has_same_games_and_plans(old state, state)
   claim every other: Text { other == team or is_bystander(old state, state, other) }
-  claim are_voided((old state).trades, state.trades, offer => any number in leaving {
-    offer.has_player(team, number)
-  })
+  claim turns_over(old state, state, team, number => leaving.has(number))
 
   if state.season_under_way() is not none {
     season = state.seasons.size()
@@ -159,31 +159,5 @@ fn replace_players(edit state: State, team: Str, leaving: [Number], roster: Rost
   }
 
   state.change_players(team, roster)
-  void_trades(edit state.trades, team, offer => leaving.any(number => offer.moves(team, number)))
-}
-
-// Voids those of a team's open trades that are affected.
-pub fn void_trades(edit trades: Trades, team: Str, is_affected: pure fn(Offer) -> Bool) {
-  claim are_voided(
-    old trades,
-    trades,
-    offer => (offer.from.team == team or offer.to.team == team) and is_affected(offer),
-  )
-
-  ids = trades.all_with_key(it => it.open, team).keys()
-  for done, id in ids {
-    invariant trades.has_same_origin(old trades)
-    invariant every other: Text {
-      if ids[..done].has(other)
-          and (old trades).row(other) is some(was)
-          and is_affected(was.offer) {
-        trades.row(other) == Trade { ..was, status: :void }
-      } else {
-        identical(trades.row(other), (old trades).row(other))
-      }
-    }
-
-    trade = trades.get(id) else panic("the index has it")
-    if is_affected(trade.offer) { trades.put(id, Trade { ..trade, status: :void }) }
-  }
+  state.void_trades(team, number => leaving.has(number))
 }
