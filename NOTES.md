@@ -1,7 +1,9 @@
 # Notes
 
 ## Open questions about the spec
-None.
+- **Should a manager's offers be limited?** The ticket gives no limit, so there's none, and every
+  offer is kept for good. A flood of them holds up no trade, but it fills the other manager's list
+  and takes memory.
 
 ## Rules that must always hold
 1. The first of my standing instructions that applies and is legal is the one used.
@@ -60,6 +62,6 @@ None.
   other team, 409 for the season, and 409 for a shared name.
 - Names are compared as the rosters would be after the whole trade, so two namesakes can be swapped
   for each other. Accepting doesn't compare them, and a refused approval can be tried again.
-- An offer never expires, even when a season ends, and a manager may make any number, even alike.
+- An offer never expires, even when a season ends, and the same one can be made twice.
 - A trade belongs to the season that's under way when it's approved. If that season is then ended
   early, its totals stay as they were, with the newcomers at zero.

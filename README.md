@@ -3,7 +3,7 @@
 An HTTP service for an office baseball league of made-up players. A commissioner hands out teams and
 begins a season. Each manager leaves a lineup and standing instructions. Every night the service
 plays the games one batter at a time, and in the morning there are play-by-play accounts, player
-totals and standings to read.
+totals and standings to read. Managers can trade players, with the commissioner's blessing.
 
 ## Running it
 
@@ -12,6 +12,7 @@ totals and standings to read.
 
 It listens on `HOST` and `PORT` (127.0.0.1:8080), and keeps its data in the folder `DATA` (data).
 Every season also stays in memory, at about 160 MB for the longest season of the largest league.
+Data from before there were trades opens as it is, but going back to that version takes a backup.
 
 In another shell, this sets up a league and plays its first night without waiting for dark:
 
@@ -59,13 +60,16 @@ night's games each count from 1.
 | `GET /seasons/:s/nights/:n/games/:g` | signed in | Every play and substitution. Add `/play-by-play` to read it as text |
 | `GET /seasons/:s/totals` | signed in | Player totals, for every team or for `?team=ID` |
 | `GET /seasons/:s/standings` | signed in | The standings |
+| `POST /trades` | a manager | Offers `swaps` to the team whose id is `to` |
+| `GET /trades`, `GET /trades/:id` | signed in | The trades that you may see, newest first, or one of them |
+| `POST /trades/:id/:step` | see Trading | Answers a trade |
 | `GET /healthz` | anyone | Whether the service is up |
 
 ## Managing a team
 
 Batters wear 1 to 13, and are rated from 1 to 9 for contact, power, eye and speed. Pitchers wear 14
 to 22, and are rated for stuff, control and stamina. A batter does better against a pitcher of the
-other hand. Every team has the same total talent, and starts with a plan that can run by itself.
+other hand. Every team starts with the same total talent, and with a plan that can run by itself.
 
 **Fatigue** runs from 0 to 100. A pitcher gains 5 ÷ stamina a pitch, rounded up for each batter,
 fades once past 40, and recovers 20 a night. A batter gains 2 for each trip to the plate, loses a
@@ -87,6 +91,32 @@ would leave has faced a batter. It applies if all that's in `when` holds:
 | `facing` | `left` or `right` | The other team's batter or pitcher |
 
 A pinch runner replaces the runner nearest to home who fits.
+
+## Trading
+
+An offer such as `{"to": "TEAM_ID", "swaps": [{"give": 3, "get": 7}]}` has one to five swaps, by
+shirt number. Each is a batter for a batter or a pitcher for a pitcher, with no player twice. While a
+season is under way, both teams must be in it. A trade can't be offered or approved if it would leave
+two teammates with the same full name.
+
+| Step | Who | From | To |
+|-|-|-|-|
+| `withdraw` | offering manager | `offered` | `withdrawn` |
+| `decline` | other manager | `offered` | `declined` |
+| `accept` | other manager | `offered` | `accepted` |
+| `veto` | commissioner | `accepted` | `vetoed` |
+| `approve` | commissioner, even for their own team | `accepted` | `done` |
+
+A step gets 404 if you can't see the trade, then 403 if it isn't yours, then 409 for the wrong
+status. An offered or accepted trade becomes `void` for good once one of its players moves in another
+trade, or either team changes hands. Everyone sees a trade once it has been accepted. Otherwise only
+the two people who managed its teams when it was offered ever do.
+
+On approval, each player takes the number of the one swapped for them, and so their place in the
+plan, and keeps their name, hand, ratings and fatigue. Played games and finished seasons read as
+before. In the season under way, an arriving player starts a line at zero, even on returning. A
+departing player's line stays if it has a game in it, with `"traded": true`. Those lines follow the
+team's batters or pitchers, in order of leaving, and by number within one trade.
 
 ## What's proved, and what isn't
 
@@ -113,9 +143,10 @@ A pinch runner replaces the runner nearest to home who fits.
 - Only one season is under way, and no team has two games on one of its nights.
 - A night leaves each of the season's players with the fatigue that they had, plus the work in that
   night's scorebook (up to 100), less exactly one rest. A team with the night off just rests. A new
-  season rests its teams fully, and nothing else changes a roster.
-- A team's totals start empty, and change only by adding what its scorebook for the night credits to
-  each player. For pitchers' runs that's the team's sum, and who is charged is only tested.
+  season rests its teams fully, and nothing else but a trade changes a roster.
+- A team's totals start empty. Trades aside, they change only by adding what its scorebook for the
+  night credits to each player. For pitchers' runs that's the team's sum, and who is charged is only
+  tested.
 - Only the commissioner hands out teams. While a team keeps its manager nobody else changes its
   plan, and a new manager starts with the standard one. (✓)
 
@@ -123,7 +154,21 @@ Those marked ✓ are also checked as each change is saved. All but the last are 
 an empty league is consistent and that each change keeps it so. They assume that of data which an
 earlier version saved, and nothing reads it back to check.
 
+**Proved of trades,** again for every change by any route or job:
+- A trade is offered by its team's manager, its terms never change, and it takes only the steps in
+  the table above, each by the person listed. So it's done only if both managers and the commissioner
+  agreed, and never once it's void. (✓)
+- An offer names the players who wear its numbers. It becomes void just if, while it's open, one of
+  them is traded or either team changes hands, and then it stays void.
+- The change that marks a trade as done swaps just its players, alike in all but number. Nobody is
+  made or lost, and no other roster, plan, game or scorebook changes.
+- That change closes the leavers' lines as described above, and leaves other seasons' figures alone.
+  It also saves both rosters as they were before the first trade for that night, and those never
+  change. Finding the right one to name the players of a past game or season is only tested.
+
 **Also proved:**
+- Looking up or listing trades gives one that was never accepted only to its two managers. That
+  every route goes through those two functions is only tested.
 - The wins, losses and runs for the standings are those of the season's saved scores.
 - A saved plan is opened only for the team's manager, or to play a night's game. What anyone else
   gets by asking for a plan, even a refusal, doesn't depend on it. That trusts sign-in, and the
@@ -135,7 +180,10 @@ that nothing panics. A panic saves nothing, and that night is tried again.
 **Only tested:**
 - The odds, how far runners advance, which pitcher starts, and that each pair of teams meets.
 - That a game stops as soon as it's decided, and which names and instructions are refused.
-- That a night is played on time, and once, through crashes and races.
+- That a night is played on time, and once, and a trade wholly or not at all, through crashes and
+  races.
+- Which offers and steps are allowed or refused, and that the list of trades is whole and in order.
+- That a season saved before there were trades reads the same, byte for byte, after one.
 - Turning the saved data into replies: the play-by-play's wording, the averages, and the places and
   games behind in the standings.
 - That a plan can't be detected before its game, and that afterward the game shows nothing of what
