@@ -165,9 +165,7 @@ fn start_afresh(edit state: State, number: Int, teams: [Text]) {
   claim identical(state, State { ..old state, rosters: state.rosters, totals: state.totals })
   claim are_fresh(old state, state, number, teams)
 
-  for done, team in teams {
-    invariant are_fresh(old state, state, number, teams[..done])
-
+  for team in teams {
     state.edit_roster(team, roster => roster.rest_fully())
     state.totals.insert((number, team), Totals {})
   }
