@@ -1,9 +1,13 @@
 # Notes
 
 ## Open questions about the spec
-- **Should a manager's offers be limited?** The ticket gives no limit, so there's none, and every
-  offer is kept for good. A flood of them holds up no trade, but it fills the other manager's list
-  and takes memory.
+- **Should anyone but a team's manager see its roles?** The ticket doesn't say who sees them, and its
+  cases have only managers reading their own teams. Roles, slots and `starts_next` spell out the
+  lineup, which rule 7 keeps secret. So everyone else, the commissioner too, gets the roster without
+  them, and a manager who weighs up a trade sees only their own side's.
+- **Should `starts_next` allow for a rest that's still to come?** It goes by the fatigue shown, as the
+  ticket says. Beginning a season rests everyone, and a night off rests a team, so either can change
+  who starts. Both count as changes for rule 13, and the roster shows the new starter at once.
 
 ## Rules that must always hold
 1. The first of my standing instructions that applies and is legal is the one used.
@@ -22,6 +26,9 @@
 10. No trade changes who did what in a game already played, in its account or in the totals.
 11. A trade that was never accepted is seen only by the two people who managed its teams when it was
     offered.
+12. The roles and slots that I'm shown are the team's real ones at that moment.
+13. If the team plays the next night with nothing changed in between, it starts the batting order
+    and the pitcher that I was shown.
 
 ## Other rules that a user would notice
 - A server holds one league, with up to 64 teams and one season under way, of up to 366 nights.
@@ -62,6 +69,8 @@
   other team, 409 for the season, and 409 for a shared name.
 - Names are compared as the rosters would be after the whole trade, so two namesakes can be swapped
   for each other. Accepting doesn't compare them, and a refused approval can be tried again.
+- Offers aren't limited, and every one is kept for good. The commissioner can take a team from a
+  manager who floods the others.
 - An offer never expires, even when a season ends, and the same one can be made twice.
 - A trade belongs to the season that's under way when it's approved. If that season is then ended
   early, its totals stay as they were, with the newcomers at zero.
