@@ -5,6 +5,7 @@ import server/http
 import server/private_rows { Private }
 import server/saved_state { Tx }
 import ./baseball/plan { Plan }
+import ./baseball/roles { Listing }
 import ./state { commissioner_role, State, Trade }
 
 pub check Viewer { pub readonly id: Text }
@@ -34,6 +35,14 @@ pub fn managed_plan(state: State, viewer: Viewer, team_id: Str) -> Plan {
 
   stored = state.plans.get(team_id) else panic("every team has a plan")
   stored.read(private_rows.read_as(team_id)) else panic("a plan belongs to its team")
+}
+
+// Anyone may see a team's players. Their roles spell out its lineup, so those are for its manager.
+pub fn visible_roster(state: State, viewer: Viewer, team_id: Str) -> Listing {
+  team = error.found(state.teams.get(team_id))
+  roster = state.roster(team_id)
+  if team.manager != viewer.id { return Listing.without_roles(roster) }
+  Listing.with_roles(roster, managed_plan(state, viewer, team_id).lineup)
 }
 
 // Replacing a team's plan makes no difference to what anyone else gets by asking for any plan, even

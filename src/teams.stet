@@ -7,9 +7,10 @@ import server/members { Member, Members }
 import server/private_rows { Private }
 import server/saved_state { Tx }
 import server/verbs { Verbs }
+import ./access
 import ./baseball/draft
 import ./baseball/plan
-import ./baseball/players { Roster }
+import ./baseball/roles { Listing }
 import ./state { database, max_teams, State, Team, TeamName, visible_part }
 
 pub fn add_routes(edit router: http.Router<Text>) {
@@ -23,10 +24,10 @@ type NewName = TeamName where not visible_part(it).is_empty(), "can't be invisib
 
 // In requests and replies, `manager` is a member's name.
 data NewTeam is Json { name: NewName, manager: Text }
-data TeamReply is Json { id: Text, name: Text, manager: Text, roster: Roster? }
+data TeamReply is Json { id: Text, name: Text, manager: Text, roster: Listing? }
 data TeamsReply is Json { teams: List<TeamReply> }
 
-fn reply(coworkers: Members, id: Str, team: Team, roster: Roster? = none) -> TeamReply {
+fn reply(coworkers: Members, id: Str, team: Team, roster: Listing? = none) -> TeamReply {
   manager = coworkers.get(team.manager) else panic("a member is never removed")
   TeamReply { id, name: team.name, manager: manager.name, roster }
 }
@@ -38,10 +39,11 @@ fn list(_: SignedIn<Text>) -> TeamsReply {
   TeamsReply { teams: teams.map(((id, team)) => reply(coworkers, id, team)) }
 }
 
-fn show(_: SignedIn<Text>, id: Str) -> TeamReply {
+fn show(caller: SignedIn<Text>, id: Str) -> TeamReply {
   state = database.state()
   team = error.found(state.teams.get(id))
-  reply(database.members(), id, team, state.roster(id))
+  roster = access.visible_roster(state, access.viewer_for(caller), id)
+  reply(database.members(), id, team, roster)
 }
 
 fn create(caller: Staff<Text>, request: Request, new: NewTeam) -> Response {

@@ -1,0 +1,162 @@
+// The roles that `GET /teams/:id` shows.
+import json
+import server/scenarios { kill, start }
+import ./baseball/scorebook { Scorebook }
+import ./scenes {
+  League, Manager, commissioner, complete, new_manager, sign_up, two_team_season, with_server,
+}
+
+with scenarios
+
+// Shirt numbers, by what the roster says of them. `lineup` is in the order of the slots.
+data Roles {
+  lineup: List<Int> = [],
+  bench: List<Int> = [],
+  rotation: List<Int> = [],
+  bullpen: List<Int> = [],
+  starts_next: List<Int> = [],
+}
+
+// Also checks that the players are in shirt order, and that none has a field that isn't theirs.
+fn Manager.roles(self) -> Roles {
+  team = json.parse(@client.get(@team).body)
+  var shown = Roles { lineup: List.filled(9, 0) }, number = 0
+  for group in ["batters", "pitchers"] {
+    for player in team.at("roster").at(group).items() {
+      number += 1
+      expect player.at("number").int() == number
+      role = player.at("role").text()
+      match role {
+        "lineup" => expect replace(edit shown.lineup[player.at("slot").int() - 1], number) == 0
+        "bench" => shown.bench.push(number)
+        "rotation" => shown.rotation.push(number)
+        "bullpen" => shown.bullpen.push(number)
+        else => panic("{role} isn't a role")
+      }
+
+      expect player.json().contains(`"slot"`) == (role == "lineup")
+      if player.json().contains(`"starts_next"`) {
+        expect player.at("starts_next").bool()
+        shown.starts_next.push(number)
+      }
+    }
+  }
+
+  shown
+}
+
+fn Manager.set_lineup(self, batting_order: List<Int>, rotation: List<Int>) {
+  sent = json.object().put("batting_order", batting_order).put("rotation", rotation).finish()
+  expect @client.put("{@team}/lineup", sent).status() == 200
+}
+
+const standard = Roles {
+  lineup: [1, 2, 3, 4, 5, 6, 7, 8, 9],
+  bench: [10, 11, 12, 13],
+  rotation: [14, 15, 16, 17],
+  bullpen: [18, 19, 20, 21, 22],
+  starts_next: [14],
+}
+
+const shuffled = Roles {
+  lineup: [13, 2, 1, 4, 5, 6, 7, 8, 10],
+  bench: [3, 9, 11, 12],
+  rotation: [15, 20],
+  bullpen: [14, 16, 17, 18, 19, 21, 22],
+  starts_next: [20],
+}
+
+fn before_any_season() -> League {
+  boss = commissioner()
+  League { boss, ann: new_manager(boss, "ann", "Owls"), bo: new_manager(boss, "bo", "Moles") }
+}
+
+// Returns the scorebook of the night's first game. The Owls are away on odd nights.
+fn League.play(self, night: Int) -> Scorebook {
+  expect @boss.post("/seasons/1/nights/{night}/play", "").status() == 200
+  json.decode<Scorebook>(@boss.get("/seasons/1/nights/{night}/games/1").json_at("scorebook"))
+}
+
+test "a new team has the standard plan's roles, and its pinch hitters are on the bench" {
+  with_server(() => { expect before_any_season().ann.roles() == standard })
+}
+
+test "a new lineup shows at once, and after a restart" {
+  with_server(() => {
+    League { ann: owls, bo: moles, .. } = before_any_season()
+    owls.set_lineup(shuffled.lineup, [20, 15])
+    expect owls.roles() == shuffled and moles.roles() == standard
+
+    before = owls.client.get(owls.team).body
+    kill()
+    start([])
+    expect owls.client.get(owls.team).body == before
+  })
+}
+
+test "the morning after, the next pitcher is up, and substitutes keep their roles" {
+  with_server(() => {
+    league = two_team_season(4)
+    first = league.play(1)
+    expect first.halves.any(half => {
+      half.events.any(it => it is :substitution(made) and made.club is :away)
+    })
+
+    expect league.ann.roster().pitcher(14).fatigue > 0
+    expect league.ann.roles() == Roles { ..standard, starts_next: [15] }
+    expect league.play(2).home_starters.pitcher == 15
+  })
+}
+
+test "a rotation of one starts next, however tired" {
+  with_server(() => {
+    league = two_team_season(4)
+    league.ann.set_lineup(standard.lineup, [14])
+    _ = league.play(1)
+    expect league.ann.roster().pitcher(14).fatigue > 0
+    expect league.ann.roles()
+      == Roles { ..standard, rotation: [14], bullpen: [15, 16, 17, 18, 19, 20, 21, 22] }
+  })
+}
+
+test "a traded player takes the shirt's role, and a rested one can start next" {
+  with_server(() => {
+    league = two_team_season(4)
+    League { boss, ann: owls, bo: moles } = league
+    _ = league.play(1)
+    (old_owls, old_moles) = (owls.roster(), moles.roster())
+    expect owls.roles().starts_next == [15]
+
+    complete(boss, owls, moles, [(3, 10), (14, 17)])
+    expect owls.roster().name_of(3) == old_moles.name_of(10)
+    expect owls.roster().name_of(14) == old_moles.name_of(17)
+    expect owls.roster().pitcher(14).fatigue == 0 and owls.roles() == standard
+    expect moles.roster().name_of(10) == old_owls.name_of(3)
+    expect moles.roster().name_of(17) == old_owls.name_of(14)
+    expect moles.roles() == Roles { ..standard, starts_next: [15] }
+  })
+}
+
+test "a new manager sees the standard roles, and the former one sees none" {
+  with_server(() => {
+    League { boss, ann: owls, bo: moles } = before_any_season()
+    owls.set_lineup(shuffled.lineup, [20, 15])
+    cy = sign_up("cy")
+    expect boss.put("{owls.team}/manager", `{"manager":"cy"}`).status() == 200
+    expect Manager { ..owls, client: cy }.roles() == standard
+    expect owls.client.get(owls.team).body == moles.client.get(owls.team).body
+  })
+}
+
+test "anyone but the manager gets the same players with no roles, even the commissioner" {
+  with_server(() => {
+    League { boss, ann: owls, bo: moles } = before_any_season()
+    owls.set_lineup(shuffled.lineup, [20, 15])
+    for outsider in [boss, moles.client, sign_up("cy")] {
+      expect outsider.get(owls.team).json_at("roster") == json.encode(owls.roster())
+    }
+
+    expect boss.put("{owls.team}/manager", `{"manager":"kenesaw"}`).status() == 200
+    expect Manager { ..owls, client: boss }.roles() == standard
+  })
+}
