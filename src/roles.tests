@@ -1,7 +1,10 @@
 // The roles that `GET /teams/:id` shows.
 import json
+import random
+import tasks
 import server/scenarios { kill, start }
-import ./baseball/scorebook { Scorebook }
+import ./baseball/players { Roster }
+import ./baseball/scorebook { Club, Scorebook }
 import ./scenes {
   League, Manager, commissioner, complete, new_manager, sign_up, two_team_season, with_server,
 }
@@ -18,8 +21,8 @@ data Roles {
 }
 
 // Also checks that the players are in shirt order, and that none has a field that isn't theirs.
-fn Manager.roles(self) -> Roles {
-  team = json.parse(@client.get(@team).body)
+fn roles_in(reply: Str) -> Roles {
+  team = json.parse(reply)
   var shown = Roles { lineup: List.filled(9, 0) }, number = 0
   for group in ["batters", "pitchers"] {
     for player in team.at("roster").at(group).items() {
@@ -44,6 +47,8 @@ fn Manager.roles(self) -> Roles {
 
   shown
 }
+
+fn Manager.roles(self) -> Roles { roles_in(@client.get(@team).body) }
 
 fn Manager.set_lineup(self, batting_order: List<Int>, rotation: List<Int>) {
   sent = json.object().put("batting_order", batting_order).put("rotation", rotation).finish()
@@ -158,5 +163,95 @@ test "anyone but the manager gets the same players with no roles, even the commi
 
     expect boss.put("{owls.team}/manager", `{"manager":"kenesaw"}`).status() == 200
     expect Manager { ..owls, client: boss }.roles() == standard
+  })
+}
+
+test "between seasons and before a night off, the starter goes by the fatigue that's shown" {
+  with_server(() => {
+    league = two_team_season(1)
+    _ = league.play(1)
+    expect league.ann.roles().starts_next == [15]
+
+    // A third team gives the Owls night 1 off, and the Moles night 2.
+    _ = new_manager(league.boss, "cy", "Newts")
+    expect league.boss.post("/seasons", `{"rounds":1}`).status() == 201
+    expect league.ann.roles().starts_next == [14]
+    expect league.boss.post("/seasons/2/nights/1/play", "").status() == 200
+    expect not league.boss.get("/seasons/2/nights/2").contains("Moles")
+    expect league.bo.roles().starts_next == [15]
+  })
+}
+
+test "a roster that's read during a night and a new lineup shows the roles of one moment" {
+  with_server(() => {
+    league = two_team_season(2)
+    owls = league.ann
+    seen = simulate(only: [], () => tasks.map_index(3, i => {
+      if i == 0 { _ = league.play(1) }
+      if i == 1 { owls.set_lineup(shuffled.lineup, [20, 15]) }
+      owls.client.get(owls.team).body
+    }))
+
+    for body in seen {
+      roster = json.decode<Roster>(json.parse(body).at("roster").json())
+      shown = roles_in(body)
+      expected = if shown.lineup == standard.lineup {
+        Roles { ..standard, starts_next: [best_rested(roster, [14, 15, 16, 17])] }
+      } else {
+        Roles { ..shuffled, starts_next: [best_rested(roster, [20, 15])] }
+      }
+
+      expect shown == expected
+    }
+  })
+}
+
+fn best_rested(roster: Roster, rotation: [Int]) -> Int {
+  var best = rotation[0]
+  for number in rotation {
+    if roster.pitcher(number).fatigue < roster.pitcher(best).fatigue { best = number }
+  }
+
+  best
+}
+
+test "through a season of new lineups and trades, each team starts as it was shown" (seed: Int) {
+  set_time_limit(2m)
+  var rng = random.new(seed)
+  with_server(() => {
+    boss = commissioner()
+    managers = ["ann", "bo", "cy"].map(name => new_manager(boss, name, name))
+    var rotations = List.filled(3, standard.rotation)
+    expect boss.post("/seasons", `{"rounds":2}`).status() == 201
+    for night in 1..=6 {
+      at = rng.below(3)
+      order = rng.sample(List.filled_by(13, i => i + 1), 9)
+      rotation_size = rng.between(1, 9)
+      rotations[at] = rng.sample(List.filled_by(9, i => i + 14), rotation_size)
+      managers[at].set_lineup(order, rotations[at])
+      expect managers[at].roles().lineup == order
+
+      (from, to) = (managers[night % 3], managers[(night + 1) % 3])
+      (give, get) = (rng.between(14, 22), rng.between(14, 22))
+      has_namesake = to.roster().names().has(from.roster().name_of(give))
+        or from.roster().names().has(to.roster().name_of(get))
+      if not has_namesake { complete(boss, from, to, [(give, get)]) }
+
+      shown = managers.map(it => it.roles())
+      for i, manager in managers {
+        expect shown[i].rotation == rotations[i].sorted()
+        expect shown[i].starts_next == [best_rested(manager.roster(), rotations[i])]
+      }
+
+      expect boss.post("/seasons/1/nights/{night}/play", "").status() == 200
+      played = boss.get("/seasons/1/nights/{night}/games/1")
+      book = json.decode<Scorebook>(played.json_at("scorebook"))
+      for club in Club.all {
+        id = played.text_at("{club.name}.id")
+        i = managers.find_where(it => it.team_id() == id) else panic("it's one of the three")
+        expect book.starters(club).batting_order.map(it => Int(it)) == shown[i].lineup
+        expect [Int(book.starters(club).pitcher)] == shown[i].starts_next
+      }
+    }
   })
 }
