@@ -39,14 +39,27 @@ pub fn managed_plan(state: State, viewer: Viewer, team_id: Str) -> Plan {
 
 // Anyone may see a team's players. Their roles spell out its lineup, so those are for its manager.
 pub fn visible_roster(state: State, viewer: Viewer, team_id: Str) -> Listing {
+  claim succeeds == (state.teams.get(team_id) is not none)
+  claim if succeeds {
+    state.rosters.row(team_id) is some(saved) and result.has_players_of(saved)
+  }
+
+  claim if succeeds and state.teams.get(team_id)?.manager == viewer.id {
+    state.rosters.row(team_id) is some(saved) and every own: Plan {
+      if state.plans.row(team_id) == Private(team_id, own) {
+        result.has_roles_of(saved, own.lineup)
+      }
+    }
+  }
+
   team = error.found(state.teams.get(team_id))
   roster = state.roster(team_id)
   if team.manager != viewer.id { return Listing.without_roles(roster) }
   Listing.with_roles(roster, managed_plan(state, viewer, team_id).lineup)
 }
 
-// Replacing a team's plan makes no difference to what anyone else gets by asking for any plan, even
-// if that's a refusal. Nothing calls this, which is here to be proved.
+// Replacing a team's plan makes no difference to what anyone else gets by asking for any plan or
+// roster, even if that's a refusal. Nothing calls this, which is here to be proved.
 pub fn keeps_plan_secret(
   edit state: State,
   viewer: Viewer,
@@ -57,16 +70,20 @@ pub fn keeps_plan_secret(
   claim result
 
   if state.teams.get(team_id)?.manager == viewer.id { return proof_only(true) }
-  before = ask_for_plan(state, viewer, asked_id)
+  before = (ask_for_plan(state, viewer, asked_id), ask_for_roster(state, viewer, asked_id))
   state.plans.put(team_id, Private(team_id, other))
-  after = ask_for_plan(state, viewer, asked_id)
+  after = (ask_for_plan(state, viewer, asked_id), ask_for_roster(state, viewer, asked_id))
   proof_only(identical(before, after))
 }
 
-type Answer = shown(Plan) | refused(error.Error)
+type Answer = shown(Plan) | listed(Listing) | refused(error.Error)
 
 fn ask_for_plan(state: State, viewer: Viewer, team_id: Str) -> Answer {
   :shown(managed_plan(state, viewer, team_id) catch refusal { return :refused(refusal) })
+}
+
+fn ask_for_roster(state: State, viewer: Viewer, team_id: Str) -> Answer {
+  :listed(visible_roster(state, viewer, team_id) catch refusal { return :refused(refusal) })
 }
 
 // Returns the id of the team that the viewer manages.

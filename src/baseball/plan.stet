@@ -17,7 +17,24 @@ pub Plan is Json
 
 // Returns the best-rested pitcher in the rotation, or the first of those who are tied.
 pub fn Lineup.starter(self, roster: Roster) -> PitcherNumber {
+  claim every number: PitcherNumber { @is_next_up(roster, number) == (number == result) }
+
   @rotation.min_by(number => roster.pitcher(number).fatigue) else panic("a rotation is never empty")
+}
+
+// Whether this pitcher is in the rotation, fresher than all who come earlier in it, and no more
+// tired than any who come later.
+pub spec fn Lineup.is_next_up(self, roster: Roster, number: PitcherNumber) -> Bool {
+  fatigue = roster.fatigue_of(number)
+  any place in 0..@rotation.size {
+    @rotation[place] == number and every i, other in @rotation {
+      if i < place {
+        fatigue < roster.fatigue_of(other)
+      } else {
+        fatigue <= roster.fatigue_of(other)
+      }
+    }
+  }
 }
 
 // A new team's plan, which is good enough to play a season without its manager.

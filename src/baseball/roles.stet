@@ -1,8 +1,10 @@
 // Lists a roster's players with what a lineup has each of them do.
+part role_rules
+
 import format { Flat }
 import json { Json }
 import ./plan { Lineup }
-import ./players { Batter, Pitcher, Roster }
+import ./players { Batter, BatterNumber, Pitcher, Roster }
 
 pub type BatterRole = lineup | bench
 pub type PitcherRole = rotation | bullpen
@@ -21,6 +23,8 @@ pub data Listing { batters: List<ListedBatter>, pitchers: List<ListedPitcher> }
 pub Listing is Json
 
 pub fn Listing.without_roles(roster: Roster) -> Listing {
+  claim result.has_players_of(roster)
+
   Listing {
     batters: roster.batters.map(batter => ListedBatter { player: Flat(batter) }),
     pitchers: roster.pitchers.map(pitcher => ListedPitcher { player: Flat(pitcher) }),
@@ -28,6 +32,8 @@ pub fn Listing.without_roles(roster: Roster) -> Listing {
 }
 
 pub fn Listing.with_roles(roster: Roster, lineup: Lineup) -> Listing {
+  claim result.has_players_of(roster) and result.has_roles_of(roster, lineup)
+
   starter = lineup.starter(roster)
   Listing {
     batters: roster.batters.map(batter => match lineup.batting_order.find(batter.number) {
