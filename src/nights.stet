@@ -9,7 +9,8 @@ import server/private_rows { Private }
 import server/saved_state { Tx }
 import server/verbs { Verbs }
 import ./baseball/game { Entrant }
-import ./baseball/scorebook { Club, Scorebook }
+import ./baseball/plan { Plan }
+import ./baseball/scorebook { Club, Scorebook, Starters }
 import ./games
 import ./state {
   database, Game, GameKey, Night, State, adds_to_totals, carries_fatigue, keeps_totals,
@@ -50,6 +51,11 @@ fn play_next_night(edit state: State, edit tx: Tx, season_number: Int) {
     and now.nights_played == was.nights_played + 1
   claim if (old state).is_valid() { carries_fatigue(old state, state) }
   claim if (old state).is_valid() { keeps_totals(old state, state) }
+  claim if (old state).is_valid() and state.seasons.row(season_number) is some(now) {
+    every index: Int {
+      has_started(old state, state, (season_number, now.nights_played, index))
+    }
+  }
 
   var season = state.seasons.get(season_number) else panic("a season is never removed")
   night = season.nights_played + 1

@@ -32,14 +32,31 @@ spec fn plays_in(league: State, key: GameKey, team: Text) -> Bool {
   league.games.row(key) is some(game) and game.has(team)
 }
 
-// Both teams in this game, if there is one, are tired by its scorebook and credited with it.
+// Both teams in this game, if there is one, started it by their plans, and are tired by its
+// scorebook and credited with it.
 spec fn has_worked(before: State, after: State, key: GameKey) -> Bool {
   game = before.games.row(key) else return true
   book = after.scorebooks.row(key) else return false
-  is_tired(before, after, game.away, book, :away)
+  has_started(before, after, key)
+    and is_tired(before, after, game.away, book, :away)
     and is_tired(before, after, game.home, book, :home)
     and adds_to_totals(before, after, key.0, game.away, book, :away)
     and adds_to_totals(before, after, key.0, game.home, book, :home)
+}
+
+// Both teams in this game, if there is one, started those whom their lineups called for, going by
+// their fatigue beforehand.
+spec fn has_started(before: State, after: State, key: GameKey) -> Bool {
+  game = before.games.row(key) else return true
+  book = after.scorebooks.row(key) else return false
+  are_starters_of(before, game.away, book.away_starters)
+    and are_starters_of(before, game.home, book.home_starters)
+}
+
+spec fn are_starters_of(league: State, team: Text, starters: Starters) -> Bool {
+  league.rosters.row(team) is some(roster) and every plan: Plan {
+    if league.plans.row(team) == Private(team, plan) { plan.lineup.calls_for(roster, starters) }
+  }
 }
 
 spec fn is_tired(before: State, after: State, team: Text, book: Scorebook, club: Club) -> Bool {
@@ -68,6 +85,7 @@ spec fn have_rested(before: State, after: State, teams: [Text]) -> Bool {
 // No two of a night's games share a team, so playing one leaves what the others did alone.
 proof fn one_more_game(start: State, before: State, after: State, done: [GameKey], key: GameKey) {
   require start.is_valid(), start.games.row(key) is not none, is_untouched(start, before, key)
+  require identical(before.plans, start.plans)
   require every earlier in done {
     earlier.0 == key.0
       and earlier.1 == key.1

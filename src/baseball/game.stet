@@ -46,8 +46,8 @@ pub fn play(edit rng: Rng, visitors: Entrant, hosts: Entrant) -> Played {
   // Each team follows its own plan, and `play_turn` asks its instructions before every batter.
   claim never uses play_batter except [play_turn]
   claim never uses Side.substitute except [play_turn]
-  claim result.book.away_starters.batting_order == visitors.plan.lineup.batting_order
-  claim result.book.home_starters.batting_order == hosts.plan.lineup.batting_order
+  claim visitors.plan.lineup.calls_for(visitors.roster, result.book.away_starters)
+  claim hosts.plan.lineup.calls_for(hosts.roster, result.book.home_starters)
   claim before play_half(_, _, batting, fielding, _) {
     batting.is_run_by(visitors, hosts) and fielding.is_run_by(visitors, hosts)
   }
@@ -61,8 +61,8 @@ pub fn play(edit rng: Rng, visitors: Entrant, hosts: Entrant) -> Played {
   while inning <= regulation_innings or away.runs == home.runs {
     invariant away.club is :away and home.club is :home
     invariant away.is_run_by(visitors, hosts) and home.is_run_by(visitors, hosts)
-    invariant away.starters.batting_order == visitors.plan.lineup.batting_order
-    invariant home.starters.batting_order == hosts.plan.lineup.batting_order
+    invariant visitors.plan.lineup.calls_for(visitors.roster, away.starters)
+    invariant hosts.plan.lineup.calls_for(hosts.roster, home.starters)
     invariant take_turns(halves)
     invariant halves.size == 2 * (inning - 1)
       or (halves.size >= 17 and inning > 9 and home.runs > away.runs)

@@ -2,6 +2,7 @@
 import json { Json }
 import ./instructions { Conditions, Instruction, Range }
 import ./players { PitcherNumber, Roster }
+import ./scorebook { Starters }
 import ./side { BattingOrder, has_no_repeats }
 
 pub type Rotation = List<PitcherNumber>
@@ -35,6 +36,10 @@ pub spec fn Lineup.is_next_up(self, roster: Roster, number: PitcherNumber) -> Bo
       }
     }
   }
+}
+
+pub spec fn Lineup.calls_for(self, roster: Roster, starters: Starters) -> Bool {
+  starters.batting_order == @batting_order and @is_next_up(roster, starters.pitcher)
 }
 
 // A new team's plan, which is good enough to play a season without its manager.

@@ -28,3 +28,22 @@ spec fn ListedPitcher.fits(self, roster: Roster, lineup: Lineup) -> Bool {
   (if lineup.rotation.has(number) { @role is some(:rotation) } else { @role is some(:bullpen) })
     and if lineup.is_next_up(roster, number) { @starts_next == true } else { @starts_next is none }
 }
+
+// Those whom a listing says will start are just those who start a game from its roster and lineup.
+pub proof fn shown_players_start(
+  listing: Listing,
+  roster: Roster,
+  lineup: Lineup,
+  starters: Starters,
+) {
+  require listing.has_roles_of(roster, lineup), lineup.calls_for(roster, starters)
+  claim every batter in listing.batters {
+    every at, number in starters.batting_order {
+      (batter.slot == at + 1) == (batter.player.value.number == number)
+    }
+  }
+
+  claim every pitcher in listing.pitchers {
+    (pitcher.starts_next == true) == (pitcher.player.value.number == starters.pitcher)
+  }
+}

@@ -5,6 +5,7 @@ import format { Flat }
 import json { Json }
 import ./plan { Lineup }
 import ./players { Batter, BatterNumber, Pitcher, Roster }
+import ./scorebook { Starters }
 
 pub type BatterRole = lineup | bench
 pub type PitcherRole = rotation | bullpen
