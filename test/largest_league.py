@@ -8,7 +8,7 @@ import json
 import time
 import urllib.error
 
-from league_client import call, start, token_from, trade
+from league_client import call, shown_starters, start, token_from, trade
 
 TEAMS, ROUNDS, NIGHTS = 64, 5, 315
 
@@ -43,9 +43,18 @@ def trade_five(boss, teams, night):
         assert json.load(refusal)["error"] == "same_name"
 
 
+def starters_of(boss, team, night, games):
+    [(game, club)] = [(g["game"], c) for g in games for c in ["away", "home"] if g[c]["id"] == team]
+    return call(boss, "GET", f"/seasons/1/nights/{night}/games/{game}")["scorebook"][f"{club}_starters"]
+
+
 def play(boss, teams, first, last):
     for night in range(first, last + 1):
-        assert len(call(boss, "POST", f"/seasons/1/nights/{night}/play")["games"]) == TEAMS // 2
+        manager, team = teams[night % TEAMS]
+        shown = shown_starters(manager, team)
+        games = call(boss, "POST", f"/seasons/1/nights/{night}/play")["games"]
+        assert len(games) == TEAMS // 2
+        assert starters_of(boss, team, night, games) == shown
         trade_five(boss, teams, night)
 
 

@@ -35,3 +35,11 @@ def trade(boss, manager, other_manager, other_team, swaps):
     path = "/trades/" + call(manager, "POST", "/trades", offer)["id"]
     call(other_manager, "POST", f"{path}/accept")
     assert call(boss, "POST", f"{path}/approve")["status"] == "done"
+
+
+def shown_starters(manager, team):
+    """Returns who the manager's roster says will start, as a scorebook would list them."""
+    roster = call(manager, "GET", f"/teams/{team}")["roster"]
+    slots = {batter["slot"]: batter["number"] for batter in roster["batters"] if "slot" in batter}
+    [pitcher] = [pitcher["number"] for pitcher in roster["pitchers"] if pitcher.get("starts_next")]
+    return {"batting_order": [slots[slot] for slot in range(1, 10)], "pitcher": pitcher}

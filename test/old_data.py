@@ -1,5 +1,5 @@
 #!/usr/bin/env python3
-"""Trades players in a league that the program saved before it had trades.
+"""Reads roles and trades players in a league that the program saved before it had either.
 
 In before_trades.zip, Ann's Owls and Bo's Moles have played a season of one round.
 """
@@ -7,7 +7,7 @@ import hashlib
 import pathlib
 import shutil
 
-from league_client import call, start, token_from, trade
+from league_client import call, shown_starters, start, token_from, trade
 
 # The start of the SHA-256 of each of that program's replies about season 1.
 OLD_REPLIES = {
@@ -36,8 +36,11 @@ try:
     boss, ann, bo = (token_from("/login", name) for name in ["kenesaw", "ann", "bo"])
     check_first_season(boss)
 
+    owls_id, moles_id = (team["id"] for team in call(boss, "GET", "/teams")["teams"])
+    assert shown_starters(ann, owls_id) == {"batting_order": list(range(1, 10)), "pitcher": 15}
+
     swaps = [(3, 7), (14, 17)]
-    trade(boss, ann, bo, call(boss, "GET", "/teams")["teams"][1]["id"], swaps)
+    trade(boss, ann, bo, moles_id, swaps)
     check_first_season(boss)
 
     server.kill()
