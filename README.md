@@ -46,7 +46,7 @@ night's games each count from 1.
 |-|-|-|
 | `POST /join`, `POST /login` | anyone | Takes `name` and `password`, and returns a bearer `token` |
 | `POST /logout` | signed in | Ends the session |
-| `GET /teams`, `GET /teams/:id` | signed in | The teams, or one with its players' ratings and fatigue |
+| `GET /teams`, `GET /teams/:id` | signed in | The teams, or one with its players' ratings and fatigue. Its manager also gets their roles |
 | `POST /teams` | commissioner | Adds a team, from `name` and `manager` |
 | `PUT /teams/:id/manager` | commissioner | Hands it to another `manager` |
 | `GET /teams/:id/plan` | its manager | The lineup and instructions |
@@ -76,6 +76,12 @@ fades once past 40, and recovers 20 a night. A batter gains 2 for each trip to t
 point of each rating for every 20, and recovers a quarter each night, so a regular starts a game at
 about 20. The best-rested pitcher in your rotation starts, and the one listed first if there's a
 tie.
+
+**Roles.** When you read your own team, each player has a `role`. A batter's is `lineup`, with a
+`slot` from 1 to 9, or `bench`. A pitcher's is `rotation` or `bullpen`, and the one who would start
+right now, by the fatigue shown, has `"starts_next": true`. Instructions make no difference to a
+role. Roles spell out your lineup, so everyone else, even the commissioner, gets the roster without
+these three fields.
 
 **Instructions.** Before each batter, the fielding team and then the batting team each use the first
 of their instructions that applies and is legal. Its `action` is `replace_pitcher`, `pinch_hit` or
@@ -166,26 +172,34 @@ earlier version saved, and nothing reads it back to check.
   It also saves both rosters as they were before the first trade for that night, and those never
   change. Finding the right one to name the players of a past game or season is only tested.
 
+**Proved of roles:**
+- The roster that's looked up for a team's manager has its saved players, unaltered, with the roles
+  and slots of its saved lineup. A pitcher is marked to start just if they're the best-rested in the
+  rotation, and the first listed of any who are tied.
+- Each of a night's scorebooks lists as a team's starters its saved batting order, and the pitcher
+  whom that rule picks by the fatigue saved before the night. So if nothing changed in between,
+  they're the ones that were shown. That a roster has each shirt once, in order, is only tested.
+
 **Also proved:**
 - Looking up or listing trades gives one that was never accepted only to its two managers. That
   every route goes through those two functions is only tested.
 - The wins, losses and runs for the standings are those of the season's saved scores.
 - A saved plan is opened only for the team's manager, or to play a night's game. What anyone else
-  gets by asking for a plan, even a refusal, doesn't depend on it. That trusts sign-in, and the
-  route to pass on the real caller.
+  gets by asking for a plan or a roster, even a refusal, doesn't depend on it. That trusts sign-in,
+  and the route to pass on the real caller.
 
 The proofs take the store's word for what it saves and finds. They don't show that a game ends, or
 that nothing panics. A panic saves nothing, and that night is tried again.
 
 **Only tested:**
-- The odds, how far runners advance, which pitcher starts, and that each pair of teams meets.
+- The odds, how far runners advance, and that each pair of teams meets.
 - That a game stops as soon as it's decided, and which names and instructions are refused.
 - That a night is played on time, and once, and a trade wholly or not at all, through crashes and
   races.
 - Which offers and steps are allowed or refused, and that the list of trades is whole and in order.
 - That a season saved before there were trades reads the same, byte for byte, after one.
-- Turning the saved data into replies: the play-by-play's wording, the averages, and the places and
-  games behind in the standings.
+- Turning the saved data into replies: the play-by-play's wording, the averages, the roles' JSON,
+  and the places and games behind in the standings.
 - That a plan can't be detected before its game, and that afterward the game shows nothing of what
   its unused instructions said. It does show the number of each one that was used.
 
