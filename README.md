@@ -126,13 +126,16 @@ team's batters or pitchers, in order of leaving, and by number within one trade.
 
 ## What's proved, and what isn't
 
+No proof covers reading your request. So it's only tested that the lineup, instructions or offer
+that's saved is the one that you sent.
+
 **Proved of every game that finishes,** whatever the plans and the dice:
 - The teams take turns to bat, visitors first, into the ninth inning at least.
 - Each play's odds are worked out from the batter and the pitcher whom it names, as tired as they
   are by then.
-- Before each batter, each team uses its own first instruction that applies and is legal, as those
-  words are given above, and one is used if any is. Nobody is replaced otherwise. The claims have
-  their own definitions of both words, in src/baseball/instruction_rules.stet.
+- Before each batter, each team uses the first of its own instructions that applies and is legal, if
+  there is one. Nobody is replaced otherwise. The claims spell out "applies" and "legal" in
+  src/baseball/instruction_rules.stet.
 - The scorebook names only players who are in the game at that line, and each substitute is new to
   it. So nobody bats, runs, pitches or comes in after the line that replaced them.
 - In each half inning of the scorebook, every player who bats is put out, scores or is left on base,
@@ -140,10 +143,11 @@ team's batters or pitchers, in order of leaving, and by number within one trade.
 - Nobody bats after three outs, or while they're on base, and no run scores on the third out. A half
   has exactly three outs, unless the home team wins the game in it. No game ends in a tie.
 
-**Proved of every change to the data,** by any route or job, including those added later:
+**Proved of every change to the data,** by any route or job, including those added later. Here and
+under trades, a ✓ means that the rule is also checked as each change is saved.
 - A game has a score just if it has a scorebook, and the score is the runs in that book. Neither
   ever changes. (✓)
-- Every saved scorebook keeps the last three rules above.
+- Every saved scorebook keeps the last three rules for a game, above.
 - A season goes forward one night at a time, and the games with scores are exactly those of the
   nights played. Only the games of a night that's called off are dropped. (✓)
 - Only one season is under way, and no team has two games on one of its nights.
@@ -151,47 +155,49 @@ team's batters or pitchers, in order of leaving, and by number within one trade.
   night's scorebook (up to 100), less exactly one rest. A team with the night off just rests. A new
   season rests its teams fully, and nothing else but a trade changes a roster.
 - A team's totals start empty. Trades aside, they change only by adding what its scorebook for the
-  night credits to each player. For pitchers' runs that's the team's sum, and who is charged is only
-  tested.
+  night credits to each player. Its pitchers' runs add up to those that it allowed, but which
+  pitcher is charged with each is only tested.
 - Only the commissioner hands out teams. While a team keeps its manager nobody else changes its
   plan, and a new manager starts with the standard one. (✓)
 
-Those marked ✓ are also checked as each change is saved. All but the last are proved by showing that
-an empty league is consistent and that each change keeps it so. They assume that of data which an
-earlier version saved, and nothing reads it back to check.
-
 **Proved of trades,** again for every change by any route or job:
 - A trade is offered by its team's manager, its terms never change, and it takes only the steps in
-  the table above, each by the person listed. So it's done only if both managers and the commissioner
-  agreed, and never once it's void. (✓)
+  the table above, each by the person listed, and none once it's void. (✓) So it's done only after
+  both managers and the commissioner have acted on it. That each took the step that they asked for,
+  so that `decline` never accepts, is only tested.
 - An offer names the players who wear its numbers. It becomes void just if, while it's open, one of
   them is traded or either team changes hands, and then it stays void.
 - The change that marks a trade as done swaps just its players, alike in all but number. Nobody is
   made or lost, and no other roster, plan, game or scorebook changes.
-- That change closes the leavers' lines as described above, and leaves other seasons' figures alone.
-  It also saves both rosters as they were before the first trade for that night, and those never
-  change. Finding the right one to name the players of a past game or season is only tested.
+- In the season under way, a departing player's totals are kept as described above, and the arriving
+  player starts at zero. Other seasons' figures don't change.
+- A team's roster is kept as it was before the trades between one night and the next, and that copy
+  never changes. Finding the right copy, to name the players of a past game or season, is only
+  tested.
 
 **Proved of roles:**
 - The roster that's looked up for a team's manager has its saved players, unaltered, with the roles
   and slots of its saved lineup. A pitcher is marked to start just if they're the best-rested in the
   rotation, and the first listed of any who are tied.
-- Each of a night's scorebooks lists as a team's starters its saved batting order, and the pitcher
-  whom that rule picks by the fatigue saved before the night. So if nothing changed in between,
-  they're the ones that were shown. That a roster has each shirt once, in order, is only tested.
+- A game's scorebook lists as a team's starters the batting order and the pitcher that its manager
+  would have been shown just before that night. That the batters then come up in that order is only
+  tested. A night off or a new season rests the team, so either can change which pitcher starts.
 
 **Also proved:**
 - Looking up or listing trades gives one that was never accepted only to its two managers. That
-  every route goes through those two functions is only tested.
+  every route gets its trades that way is only tested.
 - The wins, losses and runs for the standings are those of the season's saved scores.
 - A saved plan is opened only for the team's manager, or to play a night's game. What anyone else
   gets by asking for a plan or a roster, even a refusal, doesn't depend on it. That trusts sign-in,
   and the route to pass on the real caller.
 
-The proofs take the store's word for what it saves and finds. They don't show that a game ends, or
-that nothing panics. A panic saves nothing, and that night is tried again.
+The proofs take the store's word for what it saves and finds. They also assume that whatever an
+earlier version saved keeps these rules, and nothing reads it back to check. They don't show that a
+game ends, or that nothing panics. A panic saves nothing, and that night is tried again.
 
 **Only tested:**
+- That only the commissioner begins or ends a season, or plays a night early.
+- That a roster has each shirt once, in order, which the rules for trades and roles rely on.
 - The odds, how far runners advance, and that each pair of teams meets.
 - That a game stops as soon as it's decided, and which names and instructions are refused.
 - That a night is played on time, and once, and a trade wholly or not at all, through crashes and
