@@ -1,13 +1,7 @@
 # Notes
 
 ## Open questions about the spec
-- **Should anyone but a team's manager see its roles?** The ticket doesn't say who sees them, and its
-  cases have only managers reading their own teams. Roles, slots and `starts_next` spell out the
-  lineup, which rule 7 keeps secret. So everyone else, the commissioner too, gets the roster without
-  them, and a manager who weighs up a trade sees only their own side's.
-- **Should `starts_next` allow for a rest that's still to come?** It goes by the fatigue shown, as the
-  ticket says. Beginning a season rests everyone, and a night off rests a team, so either can change
-  who starts. Both count as changes for rule 13, and the roster shows the new starter at once.
+None.
 
 ## Rules that must always hold
 1. The first of my standing instructions that applies and is legal is the one used.
@@ -28,7 +22,7 @@
     offered.
 12. The roles and slots that I'm shown are the team's real ones at that moment.
 13. If the team plays the next night with nothing changed in between, it starts the batting order
-    and the pitcher that I was shown.
+    and the pitcher that I was shown. A night off or a new season counts as a change.
 
 ## Other rules that a user would notice
 - A server holds one league, with up to 64 teams and one season under way, of up to 366 nights.
@@ -38,9 +32,11 @@
 - A coworker manages one team at most, and may leave up to 100 instructions.
 - A team's name has 1 to 40 characters, and can't be invisible or match another's, whatever the
   case, the spaces and any invisible characters. Look-alike letters of other alphabets do differ.
-- Teams and accounts are never deleted. A team that changes hands goes back to the standard plan, so
-  that the commissioner can't read a plan by taking its team. Handing a team away and back wipes its
-  plan too, and its manager isn't told.
+- Teams, accounts and seasons are never removed, and a team is never renamed or retired.
+- A team that changes hands goes back to the standard plan, so that the commissioner can't read a
+  plan by taking its team. Handing a team away and back wipes its plan too, and its manager isn't
+  told.
+- An account's name goes to whoever signs up with it first, even if it looks like someone else's.
 - A team that's added during a season first plays in the next. Everyone begins a season rested.
 - With an odd number of teams, one has each night off, and its players rest as usual.
 - A plan can be changed until the moment that its game is played.
@@ -52,6 +48,7 @@
   before the same one.
 - A game shows everyone the lineup that played, and the number of each instruction used. So "by
   instruction 5" tells rivals that four others come before it, though not what they say.
+- An instruction can't ask how tired the incoming player is.
 - Nobody is replaced without an instruction, however tired. A substitute can be replaced in turn.
 - Playing a night early doesn't move the later nights.
 - Nights that pass while the service is down are played in order as soon as it's back, with a

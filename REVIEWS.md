@@ -1,5 +1,8 @@
 # Reviews
 
+The owner has answered every question in the two reviews of 2027-01-07. NOTES.md and README.md say
+what holds today.
+
 ## 2027-01-07, of e7673a5
 
 **No bug found.**
