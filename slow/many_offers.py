@@ -1,5 +1,5 @@
 #!/usr/bin/env python3
-"""Checks that a pile of open offers holds up neither a trade nor a team's change of hands.
+"""Checks that a flood of offers holds up neither a trade, a change of hands nor the list of trades.
 
 Run it by hand in an empty folder, with PROGRAM, PORT and URL set as for the scripts in test/.
 """
@@ -10,27 +10,56 @@ import sys
 sys.path.append(str(pathlib.Path(__file__).parent.parent / "test"))
 from league_client import call, start, token_from, trade
 
-OFFERS = 100_000
+OFFERS = 200_000
+
+
+def numbers_without_namesakes(boss, teams):
+    rosters = [call(boss, "GET", f"/teams/{id}")["roster"] for id in teams]
+    players = [player for roster in rosters for player in roster["batters"] + roster["pitchers"]]
+    names = [player["name"] for player in players]
+    return sorted(set(range(1, 23)) - {p["number"] for p in players if names.count(p["name"]) > 1})
+
+
+def offer(manager, team, numbers):
+    swaps = [{"give": number, "get": number} for number in numbers]
+    return call(manager, "POST", "/trades", {"to": team, "swaps": swaps})["id"]
+
+
+def pages(viewer):
+    """Returns each page as a list of ids and statuses."""
+    found, query = [], ""
+    while True:
+        page = call(viewer, "GET", "/trades" + query)
+        found.append([(listed["id"], listed["status"]) for listed in page["trades"]])
+        if "more" not in page:
+            return found
+        assert page["more"] is True
+        query = "?before=" + page["trades"][-1]["id"]
+
 
 server = start()
 try:
     boss = token_from("/login", "kenesaw")
-    ann, bo, _ = (token_from("/join", name) for name in ["ann", "bo", "cy"])
-    ids = [call(boss, "POST", "/teams", {"name": name, "manager": name})["id"] for name in ["ann", "bo"]]
+    ann, bo, cy, _ = (token_from("/join", name) for name in ["ann", "bo", "cy", "di"])
+    teams = [call(boss, "POST", "/teams", {"name": name, "manager": name})["id"] for name in ["ann", "bo", "cy"]]
+    owls, moles, _ = teams
+    spare, *numbers = numbers_without_namesakes(boss, teams)
 
-    # Any two numbers will do, unless one of their players has a namesake.
-    rosters = [call(boss, "GET", f"/teams/{id}")["roster"] for id in ids]
-    players = [player for roster in rosters for player in roster["batters"] + roster["pitchers"]]
-    names = [player["name"] for player in players]
-    first, second, *_ = set(range(1, 23)) - {p["number"] for p in players if names.count(p["name"]) > 1}
-
-    offer = {"to": ids[1], "swaps": [{"give": first, "get": first}]}
     with concurrent.futures.ThreadPoolExecutor(8) as pool:
-        list(pool.map(lambda _: call(ann, "POST", "/trades", offer)["id"], range(OFFERS)))
+        flood = list(pool.map(lambda _: offer(ann, moles, numbers[:5]), range(OFFERS)))
 
-    trade(boss, ann, bo, ids[1], [(second, second)])
-    call(boss, "PUT", f"/teams/{ids[0]}/manager", {"manager": "cy"})
-    statuses = [listed["status"] for listed in call(bo, "GET", "/trades")["trades"]]
-    assert statuses == ["done"] + ["void"] * OFFERS
+    trade(boss, ann, bo, moles, [(spare, spare)])
+    [[done]] = pages(boss)
+    assert done[1] == "done"
+    call(boss, "PUT", f"/teams/{owls}/manager", {"manager": "di"})
+    newest = (offer(cy, moles, numbers[:1]), "offered")
+    expected = [newest, done] + [(id, "void") for id in sorted(flood, reverse=True)]
+
+    for _ in range(2):
+        assert pages(bo) == [expected[at:at + 1000] for at in range(0, len(expected), 1000)]
+        assert pages(cy) == [[newest, done]]
+        server.kill()
+        server.wait()
+        server = start()
 finally:
     server.kill()

@@ -20,9 +20,11 @@ fn three_teams() -> Office {
   }
 }
 
-fn listed(client: TestClient) -> List<Text> {
-  json.decode<TradesReply>(client.get("/trades").body).trades.map(it => "/trades/{it.id}")
+fn listed(client: TestClient, page: Str = "/trades") -> List<Text> {
+  json.decode<TradesReply>(client.get(page).body).trades.map(it => "/trades/{it.id}")
 }
+
+fn page_before(trade: Str) -> Text { "/trades?before={trade.trim_prefix("/trades/")}" }
 
 test "an offer names its teams and players, and only its two managers see it" {
   with_server(() => {
@@ -61,6 +63,42 @@ test "trades are listed newest first, even if the clock goes back" {
     third = owls.offer(moles, usual_swaps)
     expect listed(owls.client) == [third, second, first]
     expect listed(moles.client) == [third, first]
+  })
+}
+
+test "a page has the newest 1,000 trades, and says so if there are more" {
+  set_time_limit(5m)
+  with_server(() => {
+    Office { owls, moles, .. } = three_teams()
+    var offers = List.filled_by(1000, _ => owls.offer(moles, usual_swaps))
+    expect listed(moles.client) == offers.reversed()
+    expect not moles.client.get("/trades").body.contains(`"more"`)
+
+    offers.push(owls.offer(moles, usual_swaps))
+    expect listed(moles.client).size == 1000 and listed(moles.client) == offers[1..].reversed()
+    expect moles.client.get("/trades").json_at("more") == "true"
+    expect listed(moles.client, page_before(offers[1])) == [offers[0]]
+    expect not moles.client.get(page_before(offers[1])).body.contains(`"more"`)
+    expect moles.client.get(page_before(offers[0])).body == `{"trades":[]}`
+  })
+}
+
+test "other people's offers take no room on a page, and can't begin one" {
+  set_time_limit(5m)
+  with_server(() => {
+    Office { owls, moles, newts, .. } = three_teams()
+    first = newts.offer(moles, usual_swaps)
+    hidden = List.filled_by(1001, _ => owls.offer(moles, usual_swaps))
+    second = newts.offer(moles, usual_swaps)
+    expect listed(newts.client) == [second, first]
+    expect not newts.client.get("/trades").body.contains(`"more"`)
+    expect listed(newts.client, page_before(second)) == [first]
+
+    missing = newts.client.get("/trades/nothing")
+    for trade in [hidden[500], "nothing", "", "x".repeat(10_000)] {
+      refusal = newts.client.get(page_before(trade))
+      expect refusal.status() == 404 and refusal.body == missing.body
+    }
   })
 }
 
