@@ -113,8 +113,12 @@ pub fn visible_trade(state: State, viewer: Viewer, id: Str) -> Trade {
   fail error.not_found()
 }
 
+const page_size = 1000
+
 // Returns each with its id, newest first.
 pub fn visible_trades(state: State, viewer: Viewer) -> List<(Text, Trade)> {
+  // However many offers are made, nobody's list is too long to send.
+  claim result.size <= page_size
   claim every (id, trade) in result {
     state.trades.row(id) == trade and is_known_to(trade, viewer.id)
   }
