@@ -23,6 +23,8 @@ None.
 12. The roles and slots that I'm shown are the team's real ones at that moment.
 13. If the team plays the next night with nothing changed in between, it starts the batting order
     and the pitcher that I was shown. A night off or a new season counts as a change.
+14. However many trades there are, reading page after page gives me each one that I may see, once,
+    newest first, and tells me nothing of the others.
 
 ## Other rules that a user would notice
 - A server holds one league, with up to 64 teams and one season under way, of up to 366 nights.
@@ -68,6 +70,8 @@ None.
   for each other. Accepting doesn't compare them, and a refused approval can be tried again.
 - Offers aren't limited, and every one is kept for good. The commissioner can take a team from a
   manager who floods the others.
+- A trade keeps its place in the list, which goes by when it was offered. So one that's accepted
+  while others are reading pages may appear on a page that they've passed.
 - An offer never expires, even when a season ends, and the same one can be made twice.
 - A trade belongs to the season that's under way when it's approved. If that season is then ended
   early, its totals stay as they were, with the newcomers at zero.

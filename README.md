@@ -61,7 +61,7 @@ night's games each count from 1.
 | `GET /seasons/:s/totals` | signed in | Player totals, for every team or for `?team=ID` |
 | `GET /seasons/:s/standings` | signed in | The standings |
 | `POST /trades` | a manager | Offers `swaps` to the team whose id is `to` |
-| `GET /trades`, `GET /trades/:id` | signed in | The trades that you may see, newest first, or one of them |
+| `GET /trades`, `GET /trades/:id` | signed in | The trades that you may see, a page at a time, or one of them |
 | `POST /trades/:id/:step` | see Trading | Answers a trade |
 | `GET /healthz` | anyone | Whether the service is up |
 
@@ -117,6 +117,10 @@ A step gets 404 if you can't see the trade, then 403 if it isn't yours, then 409
 status. An offered or accepted trade becomes `void` for good once one of its players moves in another
 trade, or either team changes hands. Everyone sees a trade once it has been accepted. Otherwise only
 the two people who managed its teams when it was offered ever do.
+
+`GET /trades` lists the newest 1,000 trades that you may see, newest first. It has `"more": true` if
+you may see older ones, and otherwise no such field. For the next page, add `?before=ID` with the id
+of the last one listed. That gets 404 wherever `GET /trades/ID` would.
 
 On approval, each player takes the number of the one swapped for them, and so their place in the
 plan, and keeps their name, hand, ratings and fatigue. Played games and finished seasons read as
@@ -184,8 +188,9 @@ under trades, a ✓ means that the rule is also checked as each change is saved.
   tested. A night off or a new season rests the team, so either can change which pitcher starts.
 
 **Also proved:**
-- Looking up or listing trades gives one that was never accepted only to its two managers. That
-  every route gets its trades that way is only tested.
+- Looking up or listing trades gives one that was never accepted only to its two managers. A
+  page has at most 1,000, and is refused just if `before` isn't a trade that you may see. That every
+  route gets its trades that way is only tested.
 - The wins, losses and runs for the standings are those of the season's saved scores.
 - A saved plan is opened only for the team's manager, or to play a night's game. What anyone else
   gets by asking for a plan or a roster, even a refusal, doesn't depend on it. That trusts sign-in,
@@ -202,7 +207,8 @@ game ends, or that nothing panics. A panic saves nothing, and that night is trie
 - That a game stops as soon as it's decided, and which names and instructions are refused.
 - That a night is played on time, and once, and a trade wholly or not at all, through crashes and
   races.
-- Which offers and steps are allowed or refused, and that the list of trades is whole and in order.
+- Which offers and steps are allowed or refused, and that the pages of trades are whole and in
+  order, with `more` just when there are more.
 - That a season saved before there were trades reads the same, byte for byte, after one.
 - Turning the saved data into replies: the play-by-play's wording, the averages, the roles' JSON,
   and the places and games behind in the standings.

@@ -94,9 +94,7 @@ pub fn own_team(state: State, viewer: Viewer) -> Text {
 }
 
 fn may_see(viewer: Viewer, trade: Trade) -> Bool {
-  trade.stage is :accepted | :vetoed | :done
-    or viewer.id == trade.offer.from.manager
-    or viewer.id == trade.offer.to.manager
+  trade.is_public() or viewer.id == trade.offer.from.manager or viewer.id == trade.offer.to.manager
 }
 
 spec fn is_known_to(trade: Trade, member: Text) -> Bool {
@@ -115,21 +113,55 @@ pub fn visible_trade(state: State, viewer: Viewer, id: Str) -> Trade {
 
 const page_size = 1000
 
-// Returns each with its id, newest first.
-pub fn visible_trades(state: State, viewer: Viewer) -> List<(Text, Trade)> {
+pub type PageSize = Int where 1 <= it <= page_size
+
+// Each trade is with its id, newest first.
+pub data TradePage { trades: List<(Text, Trade)>, has_more: Bool }
+
+// Returns the newest trades that the viewer may see, of those offered before the one with this id.
+pub fn visible_trades(
+  state: State,
+  viewer: Viewer,
+  before: Text?,
+  size: PageSize = page_size,
+) -> TradePage {
+  claim succeeds
+    == (if before is some(start) {
+      state.trades.row(start) is some(saved) and is_known_to(saved, viewer.id)
+    })
+
   // However many offers are made, nobody's list is too long to send.
-  claim result.size <= page_size
-  claim every (id, trade) in result {
-    state.trades.row(id) == trade and is_known_to(trade, viewer.id)
+  claim if succeeds { result.trades.size <= size }
+  claim if succeeds {
+    every (id, trade) in result.trades {
+      state.trades.row(id) == trade and is_known_to(trade, viewer.id)
+    }
   }
 
-  var visible = List<(Text, Trade)>()
-  for row in state.trades.all().reversed() {
-    trade = row.value()
-    if may_see(viewer, trade) { visible.push((row.key(), trade)) }
+  if before is some(id) { _ = visible_trade(state, viewer, id) }
+
+  // One more than a page shows whether there are older trades.
+  ids = newest_ids(state, viewer, before, size + 1)
+  TradePage { trades: state.trades.get_all(ids.first_items(size)), has_more: ids.size > size }
+}
+
+// Ids sort by age. The indexes keep other people's offers from costing the viewer any time.
+fn newest_ids(state: State, viewer: Viewer, before: Text?, count: Size) -> List<Text> {
+  claim every id in result {
+    state.trades.row(id) is some(trade) and is_known_to(trade, viewer.id)
   }
 
-  visible
+  public = state.trades.all_with_key(it => it.is_public, true).before(before)
+  private = state.trades.all_with_key(it => it.private_to, viewer.id).before(before)
+  var ids = public.reversed().limit(count).keys() + private.reversed().limit(count).keys()
+  prove every id in ids {
+    state.trades.row(id) is some(trade) and is_known_to(trade, viewer.id)
+  }
+
+  ids.sort()
+  ids.reverse()
+  ids.truncate(count)
+  ids
 }
 
 pub type TradeRole = offering_manager | other_manager | commissioner

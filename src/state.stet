@@ -83,6 +83,22 @@ pub type Status = offered | withdrawn | declined | accepted | vetoed | done | vo
 // `stage` is where its last step left it. `State.status_of` says whether it's void.
 pub data Trade { offer: Offer, stage: Status = :offered } where stage is not :void
 
+pub fn Trade.is_public(self) -> Bool { @stage is :accepted | :vetoed | :done }
+
+// A trade is in just one of these. `private_to` has its two managers' ids.
+pub data TradeIndexes { is_public: store.Index<Bool>, private_to: store.Index<Text> }
+
+pub TradeIndexes is store.Indexes<Text, Trade> {
+  fn add_keys(edit self, _id: Text, trade: Trade) {
+    if trade.is_public() {
+      @is_public.add(true)
+    } else {
+      @private_to.add(trade.offer.from.manager)
+      @private_to.add(trade.offer.to.manager)
+    }
+  }
+}
+
 pub type State {
   pub teams: store.Table<Text, Team, store.InMemory, TeamIndexes> = store.Table(),
   // By team. A player's fatigue here is what they'll bring to the next night.
@@ -98,7 +114,7 @@ pub type State {
   // By season and team. Each game is added in the change that saves its scorebook.
   pub totals: store.Table<(Int, Text), Totals> = store.Table(),
   // Oldest first. Routes read these through access.stet, since not all are for everyone.
-  pub trades: store.Table<Text, Trade> = store.Table(),
+  pub trades: store.Table<Text, Trade, store.InMemory, TradeIndexes> = store.Table(),
   // By team and shirt number, how often that shirt has had a new player or a new manager. Adding to
   // one voids its player's offers without touching them, so no pile of offers can hold that up.
   pub turnovers: store.Table<(Text, Int), Int> = store.Table(),

@@ -30,7 +30,8 @@ data TradeReply is Json {
   swaps: List<SwapReply>,
 }
 
-data TradesReply is Json { trades: List<TradeReply> }
+// `more` is true, or else it's left out.
+data TradesReply is Json { trades: List<TradeReply>, more: Bool? }
 
 fn reply(state: State, id: Str, trade: Trade) -> TradeReply {
   offer = trade.offer
@@ -46,10 +47,17 @@ fn reply(state: State, id: Str, trade: Trade) -> TradeReply {
   }
 }
 
-fn list(caller: SignedIn<Text>, request: Request) -> TradesReply {
+// An empty `before` is an id that no trade has.
+data PageQuery { before: Text? }
+PageQuery is http.Query { null_is_none = false }
+
+fn list(caller: SignedIn<Text>, request: Request, query: PageQuery) -> TradesReply {
   database.read(request, state => {
-    visible = access.visible_trades(state, access.viewer_for(caller))
-    TradesReply { trades: visible.map(((id, trade)) => reply(state, id, trade)) }
+    page = access.visible_trades(state, access.viewer_for(caller), query.before)
+    TradesReply {
+      trades: page.trades.map(((id, trade)) => reply(state, id, trade)),
+      more: if page.has_more { true } else { none },
+    }
   })
 }
 
