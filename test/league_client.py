@@ -2,13 +2,14 @@
 import json
 import os
 import subprocess
+import urllib.error
 import urllib.request
 
 PASSWORD = "a long password"
 
 
-def start():
-    settings = {"COMMISSIONER_NAME": "kenesaw", "COMMISSIONER_PASSWORD": PASSWORD}
+def start(commissioner="kenesaw"):
+    settings = {"COMMISSIONER_NAME": commissioner, "COMMISSIONER_PASSWORD": PASSWORD} if commissioner else {}
     server = subprocess.Popen([os.environ["PROGRAM"]], env=os.environ | settings, stdout=subprocess.PIPE)
     assert server.stdout.readline().startswith(b"ready")
     return server
@@ -23,6 +24,15 @@ def call(token, method, path, body=None, as_text=False):
     with urllib.request.urlopen(request, timeout=60) as reply:
         is_json = reply.headers.get_content_type() == "application/json"
         return json.load(reply) if is_json and not as_text else reply.read().decode()
+
+
+def refusal(token, method, path, body=None):
+    """Returns the status of a request that has to fail."""
+    try:
+        call(token, method, path, body)
+    except urllib.error.HTTPError as error:
+        return error.code
+    raise AssertionError(f"{method} {path} wasn't refused")
 
 
 def token_from(path, name):
