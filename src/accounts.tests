@@ -1,5 +1,7 @@
-import server/scenarios { TestClient, start }
-import ./scenes { accepted, commissioner, new_manager, take_step, usual_swaps, with_server }
+import server/scenarios { TestClient, anonymous, kill, power_loss, start }
+import ./scenes {
+  accepted, commissioner, new_manager, sign_up, take_step, usual_swaps, with_server,
+}
 
 with scenarios
 
@@ -40,5 +42,52 @@ test "a commissioner who is replaced keeps their team, and none of their powers"
       restart_as(name)
       expect [ford, boss, moles.client].map(is_commissioner) == [true, false, false]
     }
+  })
+}
+
+// Kenesaw is the first commissioner, and Ann is an ordinary coworker.
+table Setting | typed: Str {
+  nobody      | ""
+  kenesaw     | "kenesaw"
+  ann         | "ann"
+  ford        | "ford"
+  shouted     | "FORD"
+  happy       | "happy@example.com"
+}
+
+type Restarts = List<(Setting, Bool)> where it.size <= 6
+
+test "after any restarts, the one commissioner is whoever was added last" (restarts: Restarts) {
+  set_time_limit(5m)
+  with_server(() => {
+    var sessions = Map<Text, TestClient>(), latest = "kenesaw"
+    sessions["kenesaw"] = commissioner()
+    sessions["ann"] = sign_up("ann")
+    for (setting, is_abrupt) in restarts {
+      if is_abrupt { power_loss() }
+      restart_as(setting.typed)
+      name = setting.typed.lower_ascii()
+      if not name.is_empty() and not sessions.has(name) {
+        sessions[name] = scenes.log_in(name)
+        latest = name
+      }
+
+      for member, session in sessions { expect is_commissioner(session) == (member == latest) }
+    }
+  })
+}
+
+test "whatever fails as a commissioner is replaced, the league has just one" {
+  set_time_limit(5m)
+  with_server(() => {
+    boss = commissioner()
+    simulate(() => restart_as("ford"))
+
+    // With no name, this start can't finish what the last one began.
+    kill()
+    restart_as("")
+    login = anonymous().post("/login", "name=ford&password=ford+password", :form)
+    expect login.status() == if is_commissioner(boss) { 401 } else { 200 }
+    if login.status() == 200 { expect is_commissioner(scenes.log_in("ford")) }
   })
 }
