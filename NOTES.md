@@ -25,12 +25,16 @@ None.
     and the pitcher that I was shown. A night off or a new season counts as a change.
 14. However many trades there are, reading page after page gives me each one that I may see, once,
     newest first, and tells me nothing of the others.
+15. Once a commissioner has been replaced, only the new one has a commissioner's powers, and no
+    restart leaves the league without one.
 
 ## Other rules that a user would notice
 - A server holds one league, with up to 64 teams and one season under way, of up to 366 nights.
 - Anyone who can reach the service may sign up and read about the league. Only the commissioner
   hands out teams, and may manage one too. Nobody can change a password or close an account, so the
   cure for a lost password is to hand the team to a new account.
+- A league that an earlier version left with several commissioners keeps them all, until it's
+  started under one of their names or a new one.
 - A coworker manages one team at most, and may leave up to 100 instructions.
 - A team's name has 1 to 40 characters, and can't be invisible or match another's, whatever the
   case, the spaces and any invisible characters. Look-alike letters of other alphabets do differ.

@@ -37,6 +37,25 @@ api $bo GET /seasons/1/nights/1/games/1/play-by-play
 api $bo GET /seasons/1/standings
 ```
 
+## Looking after it
+
+### Replacing the commissioner
+
+Stop the service, and start it with a name that nobody has signed up with, and a new password:
+
+    COMMISSIONER_NAME=ford COMMISSIONER_PASSWORD='another long password' tmp/main
+
+That account is added, and becomes the only commissioner. The old one becomes an ordinary coworker,
+even in sessions that are already open, and trades stay as they were. It keeps its password and any
+team, so if the password has leaked, hand that team to a new account.
+
+- **A new password under the same name does nothing.** The old password still works.
+- Starting with a present commissioner's name makes them the only one, if there were several.
+- With no name, or an ordinary coworker's, nothing changes. That includes a former commissioner's.
+- If the account can't be added, as when the password has under 8 characters, the service logs a
+  warning and starts with the old commissioner. So log in as the new one, and check that the reply
+  has `"role": 1`.
+
 ## Routes
 
 Bodies are JSON. An error has a code in `error` and a sentence in `message`. Seasons, nights and a
@@ -202,6 +221,7 @@ game ends, or that nothing panics. A panic saves nothing, and that night is trie
 
 **Only tested:**
 - That only the commissioner begins or ends a season, or plays a night early.
+- That a restart leaves just the right commissioner, even if it's cut short.
 - That a roster has each shirt once, in order, which the rules for trades and roles rely on.
 - The odds, how far runners advance, and that each pair of teams meets.
 - That a game stops as soon as it's decided, and which names and instructions are refused.

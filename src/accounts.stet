@@ -1,8 +1,11 @@
-// Signing up, and logging in and out.
+// Signing up, logging in and out, and who the commissioner is.
+import settings
 import server/http { Anyone, NoLimit, Request, Response, SignedIn }
-import server/members
+import server/members { Member, Members }
+import server/rules
+import server/saved_state { Tx }
 import server/verbs { Verbs }
-import ./state { database }
+import ./state { commissioner_role, database }
 
 pub fn add_routes(edit router: http.Router<Text>) {
   router.write("POST /logout", log_out)
@@ -25,4 +28,42 @@ fn log_in(_: Anyone<NoLimit>, request: Request) -> Response {
 
 fn log_out(caller: SignedIn<Text>, request: Request) -> Response {
   members.log_out(request, caller, database)
+}
+
+// If COMMISSIONER_NAME adds a commissioner or names a present one, makes them the only one.
+pub fn appoint_commissioner() {
+  // This is one change, so a crash can't leave both the old commissioner and the new.
+  members.add_admin_from_env_with(
+    "COMMISSIONER_NAME",
+    "COMMISSIONER_PASSWORD",
+    database,
+    commissioner_role,
+    (draft, added) => dismiss_all_but(edit draft.tx, added.id),
+  )
+
+  // A league that an earlier version saved may have several. Otherwise there's nothing to save, so
+  // the server starts even on a full disk.
+  name = settings.text("COMMISSIONER_NAME") else return
+  coworkers = database.members()
+  named = coworkers.any_by_name(name) else return
+  if named.role >= commissioner_role and commissioners(coworkers).size > 1 {
+    database.change(rules.no_caller(), (_, tx) => {
+      tx.allow_when_full()
+      dismiss_all_but(edit tx, named.id)
+    })
+  }
+}
+
+fn commissioners(coworkers: Members) -> List<Member> {
+  coworkers.list().items.filter(member => member.role >= commissioner_role)
+}
+
+// A role is read again for each request, so this reaches the sessions that are open.
+fn dismiss_all_but(edit tx: Tx, kept_id: Str) {
+  for member in commissioners(tx.members) {
+    if member.id != kept_id {
+      members.set_role(edit tx, member.id, 0, members.allowed_by_app(), database)
+      tx.log_after_commit("{member.id} is no longer a commissioner")
+    }
+  }
 }

@@ -1,4 +1,4 @@
-import server/scenarios { TestClient, anonymous, kill, power_loss, start }
+import server/scenarios { TestClient, anonymous, kill, power_loss, set_disk_fault, start }
 import ./scenes {
   accepted, commissioner, new_manager, sign_up, take_step, usual_swaps, with_server,
 }
@@ -42,6 +42,28 @@ test "a commissioner who is replaced keeps their team, and none of their powers"
       restart_as(name)
       expect [ford, boss, moles.client].map(is_commissioner) == [true, false, false]
     }
+  })
+}
+
+test "a new password changes nothing, and nor does a name that can't be added" {
+  with_server(() => {
+    boss = commissioner()
+    (name, password) =
+      each(("kenesaw", "another password"), ("ford", "short"), ("a/b", "long enough"))
+    start(["COMMISSIONER_NAME={name}", "COMMISSIONER_PASSWORD={password}"])
+    expect is_commissioner(boss) and is_commissioner(commissioner())
+    expect anonymous().post("/login", "name={name}&password={password}", :form).status() == 401
+  })
+}
+
+test "a restart on a full disk keeps the commissioner" {
+  with_server(() => {
+    boss = commissioner()
+    set_disk_fault(:full, optional: true)
+    restart_as("kenesaw")
+    expect boss.get("/teams").status() == 200
+    set_disk_fault(:ok)
+    expect is_commissioner(boss)
   })
 }
 

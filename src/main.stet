@@ -27,6 +27,9 @@ claim never uses private_rows.Private.read_for_index
 claim never uses nights.entrant except [nights.play_game]
 claim never uses nights.play_game except [nights.play_next_night]
 
+// Nothing else changes a member's role.
+claim never uses members.set_role except [accounts.appoint_commissioner]
+
 fn add_routes(edit router: http.Router<Text>) {
   accounts.add_routes(edit router)
   teams.add_routes(edit router)
@@ -52,12 +55,7 @@ fn main() {
   // Check the settings first, since opening the data may upgrade it, and that can't be undone.
   http_config.validate(host)
   with saved_state.Store = database.open() {
-    members.add_admin_from_env(
-      "COMMISSIONER_NAME",
-      "COMMISSIONER_PASSWORD",
-      database,
-      commissioner_role,
-    )
+    accounts.appoint_commissioner()
     cores.each(config.core_count(port), _ => {
       http.serve(
         host,
