@@ -1,6 +1,8 @@
 import json
 import tasks
-import server/scenarios { TestClient, becomes_true, day, kill, move_clock, start, wait }
+import server/scenarios {
+  TestClient, anonymous, becomes_true, day, kill, move_clock, set_disk_fault, start, wait,
+}
 import ./baseball/players { Roster }
 import ./baseball/scorebook { Club, Scorebook }
 import ./scenes { League, commissioner, new_manager, roster_at, two_team_season, with_server }
@@ -30,6 +32,29 @@ test "a night's games are played at its hour, and missed nights when the server 
     wait(day * 6)
     expect nights_played(boss) == 5
     expect boss.get("/seasons/1").json_at("next_night_at") == "null"
+  })
+}
+
+fn health() -> Int { anonymous().get("/healthz").status() }
+
+test "the health check fails while a night is stalled" {
+  with_server(() => {
+    expect health() == 200
+    League { boss, .. } = two_team_season(2)
+    set_disk_fault(:full)
+    wait(17h + 4m)
+    expect health() == 200
+    wait(2m)
+    expect health() == 503 and nights_played(boss) == 0
+    expect boss.get("/seasons/1/standings").status() == 200
+
+    set_disk_fault(:ok)
+    expect becomes_true(5m, () => nights_played(boss) == 1)
+    expect health() == 200
+
+    expect boss.post(each("/seasons/1/end", "/seasons/1/nights/2/play"), "").status() == 200
+    wait(day * 2)
+    expect health() == 200
   })
 }
 
