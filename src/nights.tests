@@ -58,6 +58,51 @@ test "the health check fails while a night is stalled" {
   })
 }
 
+// The clock jumps to this long after the next night's time.
+table Lateness | by: Duration {
+  early        | -1h
+  barely_fine  | 4m + 58s
+  barely_late  | 5m
+  days_late    | 50h
+}
+
+type Happening = jump(Lateness) | fill_disk | free_disk | pause | play_early | end | begin
+type Happenings = List<Happening> where it.size <= 10
+
+test "the service is healthy just if no night is over five minutes late" (happenings: Happenings) {
+  set_time_limit(5m)
+  with_server(() => {
+    League { boss, .. } = two_team_season(3)
+    var season = 1, moved = 0s
+    for happening in happenings {
+      path = "/seasons/{season}"
+      match happening {
+        :jump(lateness) => if next_night_at(boss, season) is some(due) {
+          jump = due + lateness.by - (Clock.now() + moved)
+          move_clock(jump)
+          moved += jump
+        }
+        :fill_disk => set_disk_fault(:full, optional: true)
+        :free_disk => set_disk_fault(:ok)
+        :pause => wait(2m)
+        :play_early => {
+          _ = boss.post("{path}/nights/{boss.get(path).int_at("nights_played") + 1}/play", "")
+        }
+        :end => _ = boss.post("{path}/end", "")
+        :begin => if boss.post("/seasons", `{"rounds":3}`).status() == 201 { season += 1 }
+      }
+
+      wait(1s)
+      is_late = next_night_at(boss, season) is some(due) and Clock.now() + moved > due + 5m
+      expect health() == if is_late { 503 } else { 200 }
+    }
+  })
+}
+
+fn next_night_at(client: TestClient, season: Int) -> Moment? {
+  json.decode<Moment?>(client.get("/seasons/{season}").json_at("next_night_at"))
+}
+
 test "a game follows the plan that the manager left" {
   with_server(() => {
     League { boss, ann, .. } = two_team_season(1)
