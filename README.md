@@ -39,6 +39,10 @@ api $bo GET /seasons/1/standings
 
 ## Looking after it
 
+Have a monitor ask for `/healthz`. It gives 503 while the next night is more than five minutes
+overdue, for whatever reason, such as a full disk, and the log says why. Other routes still answer.
+Once the cause is gone the service plays the nights that it missed, and `/healthz` gives 200 again.
+
 ### Replacing the commissioner
 
 Stop the service, and start it with a name that nobody has signed up with, and a new password:
@@ -82,7 +86,7 @@ night's games each count from 1.
 | `POST /trades` | a manager | Offers `swaps` to the team whose id is `to` |
 | `GET /trades`, `GET /trades/:id` | signed in | The trades that you may see, a page at a time, or one of them |
 | `POST /trades/:id/:step` | see Trading | Answers a trade |
-| `GET /healthz` | anyone | Whether the service is up |
+| `GET /healthz` | anyone | 200, or 503 while the next night is more than five minutes overdue |
 
 ## Managing a team
 
@@ -221,6 +225,7 @@ game ends, or that nothing panics. A panic saves nothing, and that night is trie
 
 **Only tested:**
 - That only the commissioner begins or ends a season, or plays a night early.
+- That `/healthz` fails just while a night is overdue.
 - That a restart leaves just the right commissioner, even if it's cut short.
 - That a roster has each shirt once, in order, which the rules for trades and roles rely on.
 - The odds, how far runners advance, and that each pair of teams meets.

@@ -39,7 +39,7 @@ fn add_routes(edit router: http.Router<Text>) {
   games.add_routes(edit router)
   statistics.add_routes(edit router)
   trades.add_routes(edit router)
-  router.health("/healthz", () => true)
+  router.health("/healthz", nights.are_on_time)
 }
 
 fn sign_in(request: http.SignInRequest) -> auth.SignIn<Text> {

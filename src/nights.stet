@@ -27,6 +27,12 @@ pub fn add_routes(edit router: http.Router<Text>) {
   router.write("POST /seasons/:season/nights/:night/play", play_early)
 }
 
+// This goes by the schedule and not the job, so it notices a stall whatever the cause.
+pub fn are_on_time() -> Bool {
+  due = database.state().season_under_way()?.next_night_at() else return true
+  Clock.now() - due <= 5m
+}
+
 // The path names the night, so a request that's repeated, or that races the clock, can't play two.
 fn play_early(caller: Staff<Text>, request: Request, season: Int, night: Night) -> Response {
   database.write(request, caller, (state, tx) => {

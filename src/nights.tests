@@ -73,14 +73,12 @@ test "the service is healthy just if no night is over five minutes late" (happen
   set_time_limit(5m)
   with_server(() => {
     League { boss, .. } = two_team_season(3)
-    var season = 1, moved = 0s
+    var season = 1
     for happening in happenings {
       path = "/seasons/{season}"
       match happening {
         :jump(lateness) => if next_night_at(boss, season) is some(due) {
-          jump = due + lateness.by - (Clock.now() + moved)
-          move_clock(jump)
-          moved += jump
+          move_clock(due + lateness.by - Clock.now())
         }
         :fill_disk => set_disk_fault(:full, optional: true)
         :free_disk => set_disk_fault(:ok)
@@ -93,7 +91,7 @@ test "the service is healthy just if no night is over five minutes late" (happen
       }
 
       wait(1s)
-      is_late = next_night_at(boss, season) is some(due) and Clock.now() + moved > due + 5m
+      is_late = next_night_at(boss, season) is some(due) and Clock.now() > due + 5m
       expect health() == if is_late { 503 } else { 200 }
     }
   })
