@@ -9,7 +9,8 @@ None.
 3. In every inning, each batter is out, scored or left on base, and nobody bats after three outs.
 4. Tonight's work is still in my players' arms and legs tomorrow, less one night's rest.
 5. Each game is played once, and its result never changes, whatever happens to the server. The games
-   with results are exactly those of the nights played.
+   with results are exactly those of the nights played. Data that's damaged or lost is the limit of
+   this: the service doesn't guess what's missing, and README.md says how to restore a backup.
 6. The scores, the standings and the player totals agree with the play-by-play.
 7. Nobody but me reads my lineup and instructions, or changes them while the team is mine. What the
    unused ones say stays secret after a game, and none pass to the team's next manager.

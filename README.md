@@ -11,7 +11,6 @@ totals and standings to read. Managers can trade players, with the commissioner'
     COMMISSIONER_NAME=kenesaw COMMISSIONER_PASSWORD='a long password' tmp/main
 
 It listens on `HOST` and `PORT` (127.0.0.1:8080), and keeps its data in the folder `DATA` (data).
-Every season also stays in memory, at about 160 MB for the longest season of the largest league.
 Data from before there were trades opens as it is, but going back to that version takes a backup.
 
 In another shell, this sets up a league and plays its first night without waiting for dark:
@@ -59,6 +58,66 @@ team, so if the password has leaked, hand that team to a new account.
 - If the account can't be added, as when the password has under 8 characters, the service logs a
   warning and starts with the old commissioner. So log in as the new one, and check that the reply
   has `"role": 1`.
+
+### Backing up
+
+**The service can't always tell that its data is damaged.** After a clean stop, it refuses a journal
+that has been cut short, and exits with 4. After a kill or a power cut, such a journal looks as if
+its last write was cut off, so the league opens without whatever is missing. Missing nights are then
+played again, with other results. Only a backup can bring them back, so make one often.
+
+1. Stop the service with Ctrl-C or SIGTERM, and wait for it to exit. A copy of a running service's
+   folder may not be whole.
+2. Run this in the folder that you start it from. If you set `DATA`, write that folder in place of
+   `data`, here and below.
+
+```sh
+(
+  umask 077 && mkdir -p backups &&
+  tar -czf backups/unfinished -C data . &&
+  mv backups/unfinished "backups/league-$(date -u +%Y%m%d-%H%M%S).tar.gz"
+)
+```
+
+3. Start the service as usual. It plays any night that fell due meanwhile.
+4. Copy the new file to another machine, and keep the older ones, since damage can go unnoticed.
+   Keep them private, because they have every manager's plan and the hashes of the passwords.
+
+The service doesn't know of these backups, so its log still says that it has none.
+
+### Restoring
+
+1. Stop the service, and put the backup in `backups`.
+2. Run this, which restores the newest one. For another, change its first line. It keeps any data
+   that it replaces in a folder beside it, and replaces nothing if the backup can't be unpacked.
+
+```sh
+backup=$(ls backups/league-*.tar.gz | tail -n 1)
+restored=$(mktemp -d data.restored.XXXXXX) &&
+  tar -xzf "$backup" -C "$restored" &&
+  { [ ! -e data ] || mv data "$(mktemp -d data.replaced.XXXXXX)"; } &&
+  mv "$restored" data
+```
+
+3. Start the service as usual, and check `nights_played` in `GET /seasons`.
+
+The league is then as it was at the backup, and all that came after is lost. Nights that have fallen
+due since are played at once, with other results than they had. Sessions are as they were too, and
+so is the commissioner. If you've replaced one since, start with the new one's name and password.
+
+### When memory fills
+
+Every season stays in memory and none can be removed, at about 160 MB for the longest season of the
+largest league. The limit is `STET_MEMORY`, or else the container's or the machine's memory. Once
+three quarters of it is in use, whatever adds data gets 507 and the nights stop, though the league
+can still be read. With 512 MB, the largest league stops in its fourth such season.
+
+Nothing is lost. Stop the service, and start it with a higher limit, on a larger machine if need be.
+Allow twice what the league will hold. It then plays the nights that it missed.
+
+    STET_MEMORY=2G tmp/main
+
+If there's no more memory to be had, back the league up, and begin a new one in another `DATA` folder.
 
 ## Routes
 
@@ -226,6 +285,7 @@ game ends, or that nothing panics. A panic saves nothing, and that night is trie
 **Only tested:**
 - That only the commissioner begins or ends a season, or plays a night early.
 - That `/healthz` fails just while a night is overdue.
+- That the commands above back up a league and restore it.
 - That a restart leaves just the right commissioner, even if it's cut short.
 - That a roster has each shirt once, in order, which the rules for trades and roles rely on.
 - The odds, how far runners advance, and that each pair of teams meets.
