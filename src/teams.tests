@@ -54,6 +54,25 @@ test "only what a reader can see tells two teams apart" {
   })
 }
 
+test "I is one letter with or without its dot, and a blank music symbol is invisible" {
+  with_server(() => {
+    boss = commissioner()
+    for i, (name, status) in [
+      ("IŞIK", 201),
+      ("Işık", 409),
+      ("işik", 409),
+      ("İŞİK", 409),
+      ("Isik", 201),
+      ("\u{1d159}", 400),
+      ("Owls", 201),
+      ("Owls\u{1d159}", 409),
+    ] {
+      _ = sign_up("fan{i}")
+      expect add_team(boss, name, "fan{i}").status() == status
+    }
+  })
+}
+
 test "a coworker who signed up with an email address can be given a team" {
   with_server(() => {
     _ = sign_up("ann@example.com")

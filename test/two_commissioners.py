@@ -1,5 +1,5 @@
 #!/usr/bin/env python3
-"""Opens a league that the program saved when it allowed more than one commissioner.
+"""Opens a league that the program saved when it allowed two commissioners, and more team names.
 
 In two_commissioners.zip, kenesaw and ford are both commissioners. Ann, Bo and Cy manage teams named
 IŞIK, Işık and U+1D159. Ann has made a trade with Bo, and then an offer.
@@ -37,5 +37,14 @@ try:
     assert refusal(tokens["ford"], "POST", "/seasons", {"rounds": 1}) == 403
     assert call(tokens["kenesaw"], "POST", "/seasons", {"rounds": 1})["season"] == 1
     assert trades(tokens["ann"]) == ["offered", "done"] and trades(tokens["ford"]) == ["done"]
+
+    boss = tokens["kenesaw"]
+    teams = call(boss, "GET", "/teams")["teams"]
+    assert [team["name"] for team in teams] == ["IŞIK", "Işık", "\U0001d159"]
+    for number, team in enumerate(teams):
+        heir = f"heir{number}"
+        token_from("/join", heir)
+        assert refusal(boss, "POST", "/teams", {"name": "İŞİK", "manager": heir}) == 409
+        assert call(boss, "PUT", f"/teams/{team['id']}/manager", {"manager": heir}) == team | {"manager": heir}
 finally:
     server.kill()
