@@ -37,8 +37,7 @@ None.
 - A league that an earlier version left with several commissioners keeps them all, until it's
   started under one of their names or a new one.
 - A coworker manages one team at most, and may leave up to 100 instructions.
-- A team's name has 1 to 40 characters, and can't be invisible or match another's, whatever the
-  case, the spaces and any invisible characters. Look-alike letters of other alphabets do differ.
+- In a team's name, a dot above an i is ignored even if the i has another accent too.
 - Teams, accounts and seasons are never removed, and a team is never renamed or retired.
 - A team that changes hands goes back to the standard plan, so that the commissioner can't read a
   plan by taking its team. Handing a team away and back wipes its plan too, and its manager isn't

@@ -147,6 +147,12 @@ night's games each count from 1.
 | `POST /trades/:id/:step` | see Trading | Answers a trade |
 | `GET /healthz` | anyone | 200, or 503 while the next night is more than five minutes overdue |
 
+A team's name has 1 to 40 characters. It can't be invisible (400), or match another's (409), whatever
+the case, the spaces and any invisible characters. I, i, İ and ı count as one letter, and the blank
+Braille cell U+2800 and the blank music symbol U+1D159 as invisible. The rule goes by characters,
+and not by how a font draws them, so look-alike letters of other alphabets do differ. A league keeps
+any names that it already had.
+
 ## Managing a team
 
 Batters wear 1 to 13, and are rated from 1 to 9 for contact, power, eye and speed. Pitchers wear 14

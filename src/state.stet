@@ -26,15 +26,31 @@ fn is_team_name(name: Str) -> Bool {
 
 // What tells a name from others: the characters that can be seen, whatever their case.
 pub fn visible_part(name: Str) -> Text {
-  blank_braille = '\u{2800}'
+  (blank_braille, blank_note) = ('\u{2800}', '\u{1d159}')
   var seen = ""
   for c in name.chars {
-    if not (c.is_space() or unicode.is_default_ignorable(c) or c == blank_braille) {
+    if not (c.is_space()
+        or unicode.is_default_ignorable(c)
+        or c == blank_braille
+        or c == blank_note) {
       seen.push_char(c)
     }
   }
 
-  unicode.name_key(seen)
+  with_one_i(unicode.name_key(seen))
+}
+
+// Turkish pairs I with ı, and İ with i, so all four count as i. In a key, İ is an i with a dot
+// among the marks that follow it.
+fn with_one_i(key: Str) -> Text {
+  dot_above = '\u{307}'
+  var plain = "", is_on_i = false
+  for c in unicode.nfd(key).replace("ı", "i").chars {
+    if unicode.category(c) is not :nonspacing_mark { is_on_i = c == 'i' }
+    if not (is_on_i and c == dot_above) { plain.push_char(c) }
+  }
+
+  plain
 }
 
 // `manager` is a member's id.
