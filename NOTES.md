@@ -35,7 +35,8 @@ None.
   hands out teams, and may manage one too. Nobody can change a password or close an account, so the
   cure for a lost password is to hand the team to a new account.
 - A league that an earlier version left with several commissioners keeps them all, until it's
-  started under one of their names or a new one.
+  started under one of their names or a new one. If it's one of theirs, and dismissing the others
+  can't be saved, the service doesn't start.
 - A coworker manages one team at most, and may leave up to 100 instructions.
 - In a team's name, a dot above an i is ignored even if the i has another accent too.
 - Teams, accounts and seasons are never removed, and a team is never renamed or retired.

@@ -63,7 +63,6 @@ fn dismiss_all_but(edit tx: Tx, kept_id: Str) {
   for member in commissioners(tx.members) {
     if member.id != kept_id {
       members.set_role(edit tx, member.id, 0, members.allowed_by_app(), database)
-      tx.log_after_commit("{member.id} is no longer a commissioner")
     }
   }
 }
