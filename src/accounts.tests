@@ -1,6 +1,7 @@
 import server/scenarios { TestClient, anonymous, kill, power_loss, set_disk_fault, start }
 import ./scenes {
-  accepted, commissioner, new_manager, sign_up, take_step, usual_swaps, with_server,
+  League, accepted, add_newts, begin_season, commissioner, new_league, sign_up, take_step,
+  usual_swaps, with_server,
 }
 
 with scenarios
@@ -19,11 +20,10 @@ fn is_commissioner(client: TestClient) -> Bool {
 
 test "a commissioner who is replaced keeps their team, and none of their powers" {
   with_server(() => {
-    boss = commissioner()
-    owls = new_manager(boss, "ann", "Owls")
-    (moles, newts) = (new_manager(boss, "bo", "Moles"), new_manager(boss, "cy", "Newts"))
+    League { boss, owls, moles } = new_league()
+    newts = add_newts(boss)
     expect boss.put("{owls.team}/manager", `{"manager":"kenesaw"}`).status() == 200
-    expect boss.post("/seasons", `{"rounds":4}`).status() == 201
+    begin_season(boss, rounds: 4)
     trade = accepted(moles, newts, usual_swaps)
     (plan, trades) = (boss.get("{owls.team}/plan").body, boss.get("/trades").body)
 

@@ -4,8 +4,8 @@ import server/request_search
 import server/scenarios
 import server/two_worlds
 import ./scenes {
-  accepted, commissioner, complete, log_in, new_manager, send_offer, two_team_season, usual_swaps,
-  with_server,
+  League, accepted, add_newts, begin_season, commissioner, complete, log_in, new_league,
+  new_manager, send_offer, usual_swaps, with_server,
 }
 
 // This leaves out number 1, which the access test would swap for a pitcher's.
@@ -15,7 +15,9 @@ const pinch_hit = `{"instructions":[{"action":"pinch_hit","bring_in":4,"when":{"
 // A season of one night has been played, so every route has something to show.
 fn with_league(scene: fn()) {
   with_server(() => {
-    expect two_team_season(1).boss.post("/seasons/1/nights/1/play", "").status() == 200
+    boss = new_league().boss
+    begin_season(boss, rounds: 1)
+    expect boss.post("/seasons/1/nights/1/play", "").status() == 200
     scene()
   })
 }
@@ -96,14 +98,13 @@ test "until the game, not even the commissioner can tell what a manager has plan
 test "nobody else can tell that an offer has been made" with scenarios {
   set_time_limit(5m)
   two_worlds.run(with_server, worlds => {
-    boss = commissioner()
-    (ann, bo) = (new_manager(boss, "ann", "ann"), new_manager(boss, "bo", "bo"))
-    cy = new_manager(boss, "cy", "cy")
-    _ = cy.offer(bo, [(3, 7)])
-    _ = worlds.secretly(owner: ann.client, outsiders: [boss, cy.client], () => {
-      send_offer(ann.client, bo.team_id(), [(3, 7)])
+    League { boss, owls, moles } = new_league()
+    newts = add_newts(boss)
+    _ = newts.offer(moles, [(3, 7)])
+    _ = worlds.secretly(owner: owls.client, outsiders: [boss, newts.client], () => {
+      send_offer(owls.client, moles.team_id(), [(3, 7)])
     })
 
-    _ = cy.client.put("{cy.team}/lineup", lineup)
+    _ = newts.client.put("{newts.team}/lineup", lineup)
   })
 }

@@ -5,7 +5,7 @@ import server/scenarios {
 }
 import ./baseball/players { Roster }
 import ./baseball/scorebook { Club, Scorebook }
-import ./scenes { League, commissioner, new_manager, roster_at, two_team_season, with_server }
+import ./scenes { League, add_ants, add_newts, begin_season, new_league, roster_at, with_server }
 
 with scenarios
 
@@ -13,7 +13,8 @@ fn nights_played(client: TestClient) -> Int { client.get("/seasons/1").int_at("n
 
 test "a night's games are played at its hour, and missed nights when the server is back" {
   with_server(() => {
-    League { boss, .. } = two_team_season(5)
+    League { boss, .. } = new_league()
+    begin_season(boss, rounds: 5)
     wait(16h + 59m)
     expect boss.get("/seasons/1/nights/1/games/1").text_at("error") == "not_played"
     wait(2m)
@@ -40,7 +41,8 @@ fn health() -> Int { anonymous().get("/healthz").status() }
 test "the health check fails while a night is stalled" {
   with_server(() => {
     expect health() == 200
-    League { boss, .. } = two_team_season(2)
+    League { boss, .. } = new_league()
+    begin_season(boss, rounds: 2)
     set_disk_fault(:full)
     wait(17h + 4m)
     expect health() == 200
@@ -72,7 +74,8 @@ type Happenings = List<Happening> where it.size <= 10
 test "the service is healthy just if no night is over five minutes late" (happenings: Happenings) {
   set_time_limit(5m)
   with_server(() => {
-    League { boss, .. } = two_team_season(3)
+    League { boss, .. } = new_league()
+    begin_season(boss, rounds: 3)
     var season = 1
     for happening in happenings {
       path = "/seasons/{season}"
@@ -103,11 +106,12 @@ fn next_night_at(client: TestClient, season: Int) -> Moment? {
 
 test "a game follows the plan that the manager left" {
   with_server(() => {
-    League { boss, ann, .. } = two_team_season(1)
+    League { boss, owls, .. } = new_league()
+    begin_season(boss, rounds: 1)
     lineup = `{"batting_order":[9,8,7,6,5,4,3,2,1],"rotation":[18]}`
     pinch_hit = `{"instructions":[{"action":"pinch_hit","bring_in":13,"when":{"replacing":7}}]}`
-    expect ann.client.put("{ann.team}/lineup", lineup).status() == 200
-    expect ann.client.put("{ann.team}/instructions", pinch_hit).status() == 200
+    expect owls.client.put("{owls.team}/lineup", lineup).status() == 200
+    expect owls.client.put("{owls.team}/instructions", pinch_hit).status() == 200
     wait(day)
 
     played = boss.get("/seasons/1/nights/1/games/1")
@@ -118,9 +122,9 @@ test "a game follows the plan that the manager left" {
       == `{"type":"substitution","club":"away","action":"pinch_hit","leaving":7,"entering":13,"instruction":1}`
     expect played.json_at("score") == boss.get("/seasons/1/nights/1").json_at("games.0.score")
 
-    owls = roster_at(boss, ann.team)
-    story = ann.client.get("/seasons/1/nights/1/games/1/play-by-play")
-    expect story.contains("Owls: {owls.name_of(13)} pinch-hits for {owls.name_of(7)}")
+    roster = roster_at(boss, owls.team)
+    story = owls.client.get("/seasons/1/nights/1/games/1/play-by-play")
+    expect story.contains("Owls: {roster.name_of(13)} pinch-hits for {roster.name_of(7)}")
   })
 }
 
@@ -144,9 +148,9 @@ fn morning_after(evening: Roster, book: Scorebook, club: Club) -> Roster {
 
 test "fatigue carries from night to night, and a team with the night off rests too" {
   with_server(() => {
-    boss = commissioner()
-    teams = ["ann", "bo", "cy"].map(name => new_manager(boss, name, name).team)
-    expect boss.post("/seasons", `{"rounds":2}`).status() == 201
+    League { boss, owls, moles } = new_league()
+    teams = [owls, moles, add_newts(boss)].map(it => it.team)
+    begin_season(boss, rounds: 2)
     var expected = teams.map(team => roster_at(boss, team))
     for night in 1..=6 {
       expect boss.post("/seasons/1/nights/{night}/play", "").status() == 200
@@ -166,7 +170,7 @@ test "fatigue carries from night to night, and a team with the night off rests t
     }
 
     // Everyone begins a season fresh.
-    expect boss.post("/seasons", `{"rounds":1}`).status() == 201
+    begin_season(boss, rounds: 1)
     for team in teams {
       roster = roster_at(boss, team)
       expect roster.batters.all(it => it.fatigue == 0)
@@ -177,8 +181,9 @@ test "fatigue carries from night to night, and a team with the night off rests t
 
 test "the commissioner can play only the next night early, and only once" {
   with_server(() => {
-    League { boss, ann, .. } = two_team_season(3)
-    expect ann.client.post("/seasons/1/nights/1/play", "").status() == 403
+    League { boss, owls, .. } = new_league()
+    begin_season(boss, rounds: 3)
+    expect owls.client.post("/seasons/1/nights/1/play", "").status() == 403
     expect boss.post("/seasons/1/nights/2/play", "").text_at("error") == "not_next"
     expect boss.post("/seasons/1/nights/4/play", "").status() == 404
     statuses = simulate(
@@ -195,7 +200,8 @@ test "the commissioner can play only the next night early, and only once" {
 
 test "a season that's ended early keeps its results, and plays no more" {
   with_server(() => {
-    League { boss, .. } = two_team_season(3)
+    League { boss, .. } = new_league()
+    begin_season(boss, rounds: 3)
     first = boss.post("/seasons/1/nights/1/play", "").body
     expect boss.post("/seasons/1/end", "").int_at("nights") == 1
     wait(day * 4)
@@ -207,7 +213,8 @@ test "a season that's ended early keeps its results, and plays no more" {
 test "whatever fails as the commissioner races the clock, the night is played exactly once" {
   set_time_limit(5m)
   with_server(() => {
-    League { boss, .. } = two_team_season(3)
+    League { boss, .. } = new_league()
+    begin_season(boss, rounds: 3)
     early = simulate(() => {
       move_clock(17h)
       reply = boss.post("/seasons/1/nights/1/play", "")
@@ -228,9 +235,9 @@ test "whatever fails as the commissioner races the clock, the night is played ex
 test "whatever fails on a night of two games, each is counted once and each team rests once" {
   set_time_limit(5m)
   with_server(() => {
-    boss = commissioner()
-    teams = ["ann", "bo", "cy", "di"].map(name => new_manager(boss, name, name).team)
-    expect boss.post("/seasons", `{"rounds":1}`).status() == 201
+    League { boss, owls, moles } = new_league()
+    teams = [owls, moles, add_newts(boss), add_ants(boss)].map(it => it.team)
+    begin_season(boss, rounds: 1)
     evening = teams.map(team => roster_at(boss, team))
     simulate(() => {
       move_clock(17h)

@@ -7,7 +7,7 @@ import ./baseball/instructions { Instruction }
 import ./baseball/samples { fresh_roster }
 import ./main
 import ./scenes {
-  League, Manager, commissioner, new_manager, sign_up, two_team_season, with_server,
+  League, Manager, begin_season, commissioner, new_league, new_manager, sign_up, with_server,
 }
 
 with scenarios
@@ -137,9 +137,9 @@ test "at the ends of each range, an instruction is accepted just if a game can u
 
 test "a plan is for the team's manager, and doesn't pass to the next one" {
   with_server(() => {
-    boss = commissioner()
-    Manager { client: ann, team } = new_manager(boss, "ann", "Owls")
-    (bo, cy) = (new_manager(boss, "bo", "Moles").client, sign_up("cy"))
+    League { boss, owls, moles } = new_league()
+    Manager { client: ann, team } = owls
+    (bo, cy) = (moles.client, sign_up("cy"))
     standard = ann.get("{team}/plan").body
     expect ann.put("{team}/lineup", lineup).status() == 200
     expect boss.put("{team}/manager", `{"manager":"ann"}`).status() == 200
@@ -179,15 +179,15 @@ fn told_after(anns_lineup: Str, instructions: Str) -> List<Text> {
   var told = List<Text>()
   with Random = FakeRandom {} {
     scenarios.run(main.main, settings: scenes.commissioner_settings, () => {
-      League { boss, ann, bo } = two_team_season(1)
-      expect ann.client.put("{ann.team}/lineup", anns_lineup).status() == 200
-      expect ann.client.put("{ann.team}/instructions", instructions).status() == 200
+      League { boss, owls, moles } = new_league()
+      begin_season(boss, rounds: 1)
+      expect owls.client.put("{owls.team}/lineup", anns_lineup).status() == 200
+      expect owls.client.put("{owls.team}/instructions", instructions).status() == 200
       night = boss.post("/seasons/1/nights/1/play", "")
       expect night.status() == 200
 
       game = "/seasons/1/nights/1/games/1"
       expect boss.get("{game}/play-by-play").contains("by instruction 2.")
-      (owls, moles) = (ann.team.trim_prefix("/teams/"), bo.team.trim_prefix("/teams/"))
       for path in [
         game,
         "{game}/play-by-play",
@@ -197,12 +197,12 @@ fn told_after(anns_lineup: Str, instructions: Str) -> List<Text> {
         "/seasons/1/nights/1",
         "/seasons/1/totals",
         "/seasons/1/standings",
-        ann.team,
-        "{ann.team}/plan",
+        owls.team,
+        "{owls.team}/plan",
       ] {
-        for outsider in [boss, bo.client] {
+        for outsider in [boss, moles.client] {
           body = outsider.get(path).body.replace(night.text_at("at"), "tonight")
-          told.push(body.replace(owls, "owls").replace(moles, "moles"))
+          told.push(body.replace(owls.team_id(), "owls").replace(moles.team_id(), "moles"))
         }
       }
     })

@@ -6,7 +6,7 @@ import server/scenarios { kill, start }
 import ./baseball/players { Roster }
 import ./baseball/scorebook { Club, Scorebook }
 import ./scenes {
-  League, Manager, commissioner, complete, new_manager, sign_up, two_team_season, with_server,
+  League, Manager, add_newts, begin_season, complete, new_league, sign_up, with_server,
 }
 
 with scenarios
@@ -71,11 +71,6 @@ const shuffled = Roles {
   starts_next: [20],
 }
 
-fn before_any_season() -> League {
-  boss = commissioner()
-  League { boss, ann: new_manager(boss, "ann", "Owls"), bo: new_manager(boss, "bo", "Moles") }
-}
-
 // Returns the scorebook of the night's first game. The Owls are away on odd nights.
 fn League.play(self, night: Int) -> Scorebook {
   expect @boss.post("/seasons/1/nights/{night}/play", "").status() == 200
@@ -83,12 +78,12 @@ fn League.play(self, night: Int) -> Scorebook {
 }
 
 test "a new team has the standard plan's roles, and its pinch hitters are on the bench" {
-  with_server(() => { expect before_any_season().ann.roles() == standard })
+  with_server(() => { expect new_league().owls.roles() == standard })
 }
 
 test "a new lineup shows at once, and after a restart" {
   with_server(() => {
-    League { ann: owls, bo: moles, .. } = before_any_season()
+    League { owls, moles, .. } = new_league()
     owls.set_lineup(shuffled.lineup, [20, 15])
     expect owls.roles() == shuffled and moles.roles() == standard
 
@@ -101,33 +96,36 @@ test "a new lineup shows at once, and after a restart" {
 
 test "the morning after, the next pitcher is up, and substitutes keep their roles" {
   with_server(() => {
-    league = two_team_season(4)
+    league = new_league()
+    begin_season(league.boss, rounds: 4)
     first = league.play(1)
     expect first.halves.any(half => {
       half.events.any(it => it is :substitution(made) and made.club is :away)
     })
 
-    expect league.ann.roster().pitcher(14).fatigue > 0
-    expect league.ann.roles() == Roles { ..standard, starts_next: [15] }
+    expect league.owls.roster().pitcher(14).fatigue > 0
+    expect league.owls.roles() == Roles { ..standard, starts_next: [15] }
     expect league.play(2).home_starters.pitcher == 15
   })
 }
 
 test "a rotation of one starts next, however tired" {
   with_server(() => {
-    league = two_team_season(4)
-    league.ann.set_lineup(standard.lineup, [14])
+    league = new_league()
+    begin_season(league.boss, rounds: 4)
+    league.owls.set_lineup(standard.lineup, [14])
     _ = league.play(1)
-    expect league.ann.roster().pitcher(14).fatigue > 0
-    expect league.ann.roles()
+    expect league.owls.roster().pitcher(14).fatigue > 0
+    expect league.owls.roles()
       == Roles { ..standard, rotation: [14], bullpen: [15, 16, 17, 18, 19, 20, 21, 22] }
   })
 }
 
 test "a traded player takes the shirt's role, and a rested one can start next" {
   with_server(() => {
-    league = two_team_season(4)
-    League { boss, ann: owls, bo: moles } = league
+    league = new_league()
+    begin_season(league.boss, rounds: 4)
+    League { boss, owls, moles } = league
     _ = league.play(1)
     (old_owls, old_moles) = (owls.roster(), moles.roster())
     expect owls.roles().starts_next == [15]
@@ -144,7 +142,7 @@ test "a traded player takes the shirt's role, and a rested one can start next" {
 
 test "a new manager sees the standard roles, and the former one sees none" {
   with_server(() => {
-    League { boss, ann: owls, bo: moles } = before_any_season()
+    League { boss, owls, moles } = new_league()
     owls.set_lineup(shuffled.lineup, [20, 15])
     cy = sign_up("cy")
     expect boss.put("{owls.team}/manager", `{"manager":"cy"}`).status() == 200
@@ -155,7 +153,7 @@ test "a new manager sees the standard roles, and the former one sees none" {
 
 test "anyone but the manager gets the same players with no roles, even the commissioner" {
   with_server(() => {
-    League { boss, ann: owls, bo: moles } = before_any_season()
+    League { boss, owls, moles } = new_league()
     owls.set_lineup(shuffled.lineup, [20, 15])
     for outsider in [boss, moles.client, sign_up("cy")] {
       expect outsider.get(owls.team).json_at("roster") == json.encode(owls.roster())
@@ -168,24 +166,26 @@ test "anyone but the manager gets the same players with no roles, even the commi
 
 test "between seasons and before a night off, the starter goes by the fatigue that's shown" {
   with_server(() => {
-    league = two_team_season(1)
+    league = new_league()
+    begin_season(league.boss, rounds: 1)
     _ = league.play(1)
-    expect league.ann.roles().starts_next == [15]
+    expect league.owls.roles().starts_next == [15]
 
     // A third team gives the Owls night 1 off, and the Moles night 2.
-    _ = new_manager(league.boss, "cy", "Newts")
-    expect league.boss.post("/seasons", `{"rounds":1}`).status() == 201
-    expect league.ann.roles().starts_next == [14]
+    _ = add_newts(league.boss)
+    begin_season(league.boss, rounds: 1)
+    expect league.owls.roles().starts_next == [14]
     expect league.boss.post("/seasons/2/nights/1/play", "").status() == 200
     expect not league.boss.get("/seasons/2/nights/2").contains("Moles")
-    expect league.bo.roles().starts_next == [15]
+    expect league.moles.roles().starts_next == [15]
   })
 }
 
 test "a roster that's read during a night and a new lineup shows the roles of one moment" {
   with_server(() => {
-    league = two_team_season(2)
-    owls = league.ann
+    league = new_league()
+    begin_season(league.boss, rounds: 2)
+    owls = league.owls
     seen = simulate(only: [], () => tasks.map_index(3, i => {
       if i == 0 { _ = league.play(1) }
       if i == 1 { owls.set_lineup(shuffled.lineup, [20, 15]) }
@@ -219,10 +219,10 @@ test "through a season of new lineups and trades, each team starts as it was sho
   set_time_limit(2m)
   var rng = random.new(seed)
   with_server(() => {
-    boss = commissioner()
-    managers = ["ann", "bo", "cy"].map(name => new_manager(boss, name, name))
+    League { boss, owls, moles } = new_league()
+    managers: List<Manager> = [owls, moles, add_newts(boss)]
     var rotations = List.filled(3, standard.rotation)
-    expect boss.post("/seasons", `{"rounds":2}`).status() == 201
+    begin_season(boss, rounds: 2)
     for night in 1..=6 {
       at = rng.below(3)
       order = rng.sample(List.filled_by(13, i => i + 1), 9)

@@ -36,20 +36,22 @@ pub fn new_manager(boss: TestClient, name: Str, team_name: Str) -> Manager {
   Manager { client, team: "/teams/{add_team(boss, team_name, name).text_at("id")}" }
 }
 
-pub data League { boss: TestClient, ann: Manager, bo: Manager }
+pub data League { boss: TestClient, owls: Manager, moles: Manager }
 
-// Ann's Owls and Bo's Moles, with a season of this many nights ahead of them. The first is at 02:00
-// UTC on 2027-03-02, which is nearly 17 hours away.
-pub fn two_team_season(nights: Int) -> League {
+// Ann's Owls and Bo's Moles, before any season.
+pub fn new_league() -> League {
   boss = commissioner()
-  league = League {
-    boss,
-    ann: new_manager(boss, "ann", "Owls"),
-    bo: new_manager(boss, "bo", "Moles"),
-  }
+  League { boss, owls: new_manager(boss, "ann", "Owls"), moles: new_manager(boss, "bo", "Moles") }
+}
 
-  expect boss.post("/seasons", json.object().put("rounds", nights).finish()).status() == 201
-  league
+pub fn add_newts(boss: TestClient) -> Manager { new_manager(boss, "cy", "Newts") }
+
+pub fn add_ants(boss: TestClient) -> Manager { new_manager(boss, "di", "Ants") }
+
+// A round takes one night with two teams, and three with three or four. When a scene starts, the
+// next night is at 02:00 UTC on 2027-03-02, which is nearly 17 hours away.
+pub fn begin_season(boss: TestClient, rounds: Int) {
+  expect boss.post("/seasons", json.object().put("rounds", rounds).finish()).status() == 201
 }
 
 pub fn roster_at(client: TestClient, team: Str) -> Roster {

@@ -1,6 +1,8 @@
 import tasks
 import server/scenarios
-import ./scenes { League, commissioner, new_manager, two_team_season, with_server }
+import ./scenes {
+  League, add_newts, begin_season, commissioner, new_league, new_manager, with_server,
+}
 
 test "the commissioner begins one season at a time" with scenarios {
   with_server(() => {
@@ -8,7 +10,7 @@ test "the commissioner begins one season at a time" with scenarios {
     ann = new_manager(boss, "ann", "Owls").client
     expect boss.post("/seasons", `{"rounds":1}`).text_at("error") == "too_few_teams"
 
-    _ = (new_manager(boss, "bo", "Moles"), new_manager(boss, "cy", "Newts"))
+    _ = (new_manager(boss, "bo", "Moles"), add_newts(boss))
     expect ann.post("/seasons", `{"rounds":1}`).status() == 403
     expect boss.post("/seasons", `{"rounds":123}`).text_at("error") == "season_too_long"
     for body in [`{"rounds":0}`, `{"rounds":1,"hour":24}`, `{"rounds":1,"time_zone":"Mars"}`] {
@@ -30,9 +32,10 @@ test "the commissioner begins one season at a time" with scenarios {
 
 test "a team that's added during a season plays in the next" with scenarios {
   with_server(() => {
-    League { boss, ann, .. } = two_team_season(5)
-    _ = new_manager(boss, "cy", "Newts")
-    expect ann.client.post("/seasons/1/end", "").status() == 403
+    League { boss, owls, .. } = new_league()
+    begin_season(boss, rounds: 5)
+    _ = add_newts(boss)
+    expect owls.client.post("/seasons/1/end", "").status() == 403
     expect boss.post("/seasons/1/end", "").int_at("nights") == 0
     expect boss.get("/seasons/1/nights/1").status() == 404
     expect boss.post("/seasons", `{"rounds":1}`).int_at("nights") == 3

@@ -2,31 +2,32 @@ import random
 import server/scenarios { TestClient }
 import ./baseball/scorebook { Club, Play, Scorebook }
 import ./scenes {
-  League, Manager, commissioner, complete, new_manager, two_team_season, usual_swaps, with_server,
+  League, Manager, add_newts, begin_season, complete, new_league, usual_swaps, with_server,
 }
 
 test "a season's totals agree with its play-by-play" with scenarios {
   with_server(() => {
-    League { boss, ann, .. } = two_team_season(6)
+    League { boss, owls, .. } = new_league()
+    begin_season(boss, rounds: 6)
     var batted = List<Play>(), pitched = List<Play>()
     for night in 1..=6 {
       expect boss.post("/seasons/1/nights/{night}/play", "").status() == 200
       played = boss.get("/seasons/1/nights/{night}/games/1")
-      owls: Club = if played.text_at("home.name") == "Owls" { :home } else { :away }
+      club: Club = if played.text_at("home.name") == "Owls" { :home } else { :away }
       for half in json.decode<Scorebook>(played.json_at("scorebook")).halves {
         for event in half.events {
           :play(play) = event else continue
-          if half.batting == owls { batted.push(play) } else { pitched.push(play) }
+          if half.batting == club { batted.push(play) } else { pitched.push(play) }
         }
       }
     }
 
     // The next season counts from nothing, and leaves this one as it was.
-    expect boss.post("/seasons", `{"rounds":1}`).status() == 201
+    begin_season(boss, rounds: 1)
     expect boss.get("/seasons/2/totals").int_at("teams.1.batters.0.games") == 0
     expect boss.get("/seasons/1/totals?team=nobody").status() == 404
 
-    reply = boss.get("/seasons/1/totals?team={ann.team.trim_prefix("/teams/")}")
+    reply = boss.get("/seasons/1/totals?team={owls.team_id()}")
     [team] = json.decode<TotalsReply>(reply.body).teams else panic("one team was asked for")
     for BatterLine { number, counts, .. } in team.batters {
       expect counts.value.plate_appearances == batted.count(it => it.batter == number)
@@ -45,7 +46,8 @@ test "a season's totals agree with its play-by-play" with scenarios {
 
 test "the standings agree with the play-by-play" with scenarios {
   with_server(() => {
-    League { boss, .. } = two_team_season(9)
+    League { boss, .. } = new_league()
+    begin_season(boss, rounds: 9)
     expect boss.get("/seasons/1/standings").int_at("standings.1.place") == 1
     expect boss.get("/seasons/2/standings").status() == 404
 
@@ -91,30 +93,31 @@ fn checked_totals(manager: Manager, season: Int) -> TeamTotals {
 
 test "figures stay with the player who earned them, under the team of the time" with scenarios {
   with_server(() => {
-    League { boss, ann, bo } = two_team_season(4)
+    League { boss, owls, moles } = new_league()
+    begin_season(boss, rounds: 4)
     expect boss.post("/seasons/1/nights/1/play", "").status() == 200
     expect not boss.get("/seasons/1/totals").contains("traded")
-    (before, moles) = (checked_totals(ann, 1), bo.roster())
+    (before, old_moles) = (checked_totals(owls, 1), moles.roster())
 
-    complete(boss, ann, bo, usual_swaps)
+    complete(boss, owls, moles, usual_swaps)
     var expected = copy before
-    expected.batters[2] = batter_line(3, moles.name_of(7), Batting {})
-    expected.pitchers[0] = pitcher_line(14, moles.name_of(17), Pitching {})
+    expected.batters[2] = batter_line(3, old_moles.name_of(7), Batting {})
+    expected.pitchers[0] = pitcher_line(14, old_moles.name_of(17), Pitching {})
     expected.batters.push(BatterLine { ..before.batters[2], traded: true })
     expected.pitchers.push(PitcherLine { ..before.pitchers[0], traded: true })
-    expect checked_totals(ann, 1) == expected
+    expect checked_totals(owls, 1) == expected
 
     // This sends all four back, before any of them has played again.
-    complete(boss, ann, bo, usual_swaps)
+    complete(boss, owls, moles, usual_swaps)
     expected.batters[2].name = before.batters[2].name
     expected.pitchers[0].name = before.pitchers[0].name
-    expect checked_totals(ann, 1) == expected
+    expect checked_totals(owls, 1) == expected
 
     expect boss.post("/seasons/1/nights/2/play", "").status() == 200
-    batters = checked_totals(ann, 1).batters
+    batters = checked_totals(owls, 1).batters
     expect batters[2].counts.value.games == 1
     expect batters[13].counts.value == before.batters[2].counts.value
-    expect checked_totals(bo, 1).batters[13].name == moles.name_of(7)
+    expect checked_totals(moles, 1).batters[13].name == old_moles.name_of(7)
   })
 }
 
@@ -126,32 +129,36 @@ fn first_season(client: TestClient) -> List<Text> {
 
 test "a trade after a season leaves it as it was, and counts from the next" with scenarios {
   with_server(() => {
-    League { boss, ann, bo } = two_team_season(1)
+    League { boss, owls, moles } = new_league()
+    begin_season(boss, rounds: 1)
     expect boss.post("/seasons/1/nights/1/play", "").status() == 200
-    (before, owls, moles) = (first_season(boss), ann.roster(), bo.roster())
-    complete(boss, ann, bo, usual_swaps)
+    (before, old_owls, old_moles) = (first_season(boss), owls.roster(), moles.roster())
+    complete(boss, owls, moles, usual_swaps)
     expect first_season(boss) == before
 
-    expect boss.post("/seasons", `{"rounds":2}`).status() == 201
-    (anns, bos) = (checked_totals(ann, 2), checked_totals(bo, 2))
+    begin_season(boss, rounds: 2)
+    (anns, bos) = (checked_totals(owls, 2), checked_totals(moles, 2))
     for team in [anns, bos] { expect team.batters.size == 13 and team.pitchers.size == 9 }
-    expect anns.batters[2].name == moles.name_of(7) and anns.pitchers[0].name == moles.name_of(17)
-    expect bos.batters[6].name == owls.name_of(3) and bos.pitchers[3].name == owls.name_of(14)
+    expect anns.batters[2].name == old_moles.name_of(7)
+      and anns.pitchers[0].name == old_moles.name_of(17)
+    expect bos.batters[6].name == old_owls.name_of(3)
+      and bos.pitchers[3].name == old_owls.name_of(14)
 
     expect boss.post("/seasons/2/nights/1/play", "").status() == 200
-    complete(boss, ann, bo, [(1, 1), (3, 2)])
+    complete(boss, owls, moles, [(1, 1), (3, 2)])
     expect first_season(boss) == before
   })
 }
 
 test "a season that's ended just after a trade keeps the totals that it had" with scenarios {
   with_server(() => {
-    League { boss, ann, bo } = two_team_season(2)
+    League { boss, owls, moles } = new_league()
+    begin_season(boss, rounds: 2)
     expect boss.post("/seasons/1/nights/1/play", "").status() == 200
-    complete(boss, ann, bo, usual_swaps)
+    complete(boss, owls, moles, usual_swaps)
     before = first_season(boss)
     expect boss.post("/seasons/1/end", "").status() == 200
-    complete(boss, ann, bo, usual_swaps)
+    complete(boss, owls, moles, usual_swaps)
     expect first_season(boss) == before
   })
 }
@@ -174,8 +181,8 @@ fn everyone(managers: [Manager]) -> List<Text> {
 test "no mix of trades, nights and seasons changes the past or loses a player" with scenarios {
   var rng = random.new(each(0..5))
   with_server(() => {
-    boss = commissioner()
-    managers = ["ann", "bo", "cy"].map(name => new_manager(boss, name, name))
+    League { boss, owls, moles } = new_league()
+    managers: List<Manager> = [owls, moles, add_newts(boss)]
     dealt = everyone(managers)
     var season = 0, past = Map<Text, Text>()
     for _ in 0..60 {

@@ -2,23 +2,11 @@ import tasks
 import server/scenarios { TestClient, anonymous, day, kill, move_clock, start }
 import ./baseball/players { Batter, Pitcher }
 import ./scenes {
-  League, Manager, accepted, commissioner, complete, new_manager, send_offer, sign_up, take_step,
-  two_team_season, usual_swaps, with_server,
+  League, Manager, accepted, add_newts, begin_season, commissioner, complete, new_league,
+  new_manager, send_offer, sign_up, take_step, usual_swaps, with_server,
 }
 
 with scenarios
-
-data Office { boss: TestClient, owls: Manager, moles: Manager, newts: Manager }
-
-fn three_teams() -> Office {
-  boss = commissioner()
-  Office {
-    boss,
-    owls: new_manager(boss, "ann", "Owls"),
-    moles: new_manager(boss, "bo", "Moles"),
-    newts: new_manager(boss, "cy", "Newts"),
-  }
-}
 
 fn listed(client: TestClient, page: Str = "/trades") -> List<Text> {
   json.decode<TradesReply>(client.get(page).body).trades.map(it => "/trades/{it.id}")
@@ -28,7 +16,8 @@ fn page_before(trade: Str) -> Text { "/trades?before={trade.trim_prefix("/trades
 
 test "an offer names its teams and players, and only its two managers see it" {
   with_server(() => {
-    Office { boss, owls, moles, newts } = three_teams()
+    League { boss, owls, moles } = new_league()
+    newts = add_newts(boss)
     made = send_offer(owls.client, moles.team_id(), usual_swaps)
     expect made.status() == 201 and made.text_at("status") == "offered"
     expect made.text_at("from.id") == owls.team_id() and made.text_at("from.name") == "Owls"
@@ -57,7 +46,8 @@ test "an offer names its teams and players, and only its two managers see it" {
 
 test "trades are listed newest first, even if the clock goes back" {
   with_server(() => {
-    Office { owls, moles, newts, .. } = three_teams()
+    League { boss, owls, moles } = new_league()
+    newts = add_newts(boss)
     (first, second) = (owls.offer(moles, usual_swaps), newts.offer(owls, usual_swaps))
     move_clock(day * -1)
     third = owls.offer(moles, usual_swaps)
@@ -69,7 +59,7 @@ test "trades are listed newest first, even if the clock goes back" {
 test "a page has the newest 1,000 trades, and says so if there are more" {
   set_time_limit(5m)
   with_server(() => {
-    Office { owls, moles, .. } = three_teams()
+    League { owls, moles, .. } = new_league()
     var offers = List.filled_by(1000, _ => owls.offer(moles, usual_swaps))
     expect listed(moles.client) == offers.reversed()
     expect not moles.client.get("/trades").body.contains(`"more"`)
@@ -86,7 +76,8 @@ test "a page has the newest 1,000 trades, and says so if there are more" {
 test "other people's offers take no room on a page, and can't begin one" {
   set_time_limit(5m)
   with_server(() => {
-    Office { owls, moles, newts, .. } = three_teams()
+    League { boss, owls, moles } = new_league()
+    newts = add_newts(boss)
     first = newts.offer(moles, usual_swaps)
     hidden = List.filled_by(1001, _ => owls.offer(moles, usual_swaps))
     second = newts.offer(moles, usual_swaps)
@@ -104,7 +95,7 @@ test "other people's offers take no room on a page, and can't begin one" {
 
 test "a bad offer is refused" {
   with_server(() => {
-    Office { boss, owls, moles, .. } = three_teams()
+    League { boss, owls, moles } = new_league()
     six = List.filled_by(6, i => (i + 1, i + 1))
     bad: List<List<(Int, Int)>> = [
       [],
@@ -137,13 +128,14 @@ test "a bad offer is refused" {
 
 test "a team that's added during a season can't trade until it's over" {
   with_server(() => {
-    League { boss, ann, .. } = two_team_season(1)
-    cy = new_manager(boss, "cy", "Newts")
-    expect send_offer(cy.client, ann.team_id(), usual_swaps).status() == 409
-    expect send_offer(ann.client, cy.team_id(), usual_swaps).status() == 409
+    League { boss, owls, .. } = new_league()
+    begin_season(boss, rounds: 1)
+    newts = add_newts(boss)
+    expect send_offer(newts.client, owls.team_id(), usual_swaps).status() == 409
+    expect send_offer(owls.client, newts.team_id(), usual_swaps).status() == 409
     expect boss.post(each("/seasons/1/end", "/seasons/1/nights/1/play"), "").status() == 200
-    expect send_offer(cy.client, ann.team_id(), usual_swaps).status() == 201
-    expect send_offer(ann.client, cy.team_id(), usual_swaps).status() == 201
+    expect send_offer(newts.client, owls.team_id(), usual_swaps).status() == 201
+    expect send_offer(owls.client, newts.team_id(), usual_swaps).status() == 201
   })
 }
 
@@ -151,7 +143,8 @@ fn status_of(manager: Manager, trade: Str) -> Text { manager.client.get(trade).t
 
 test "a step is refused for an unseen trade, then the wrong person, then the wrong status" {
   with_server(() => {
-    Office { boss, owls, moles, newts } = three_teams()
+    League { boss, owls, moles } = new_league()
+    newts = add_newts(boss)
     rosters = (owls.roster(), moles.roster())
     trade = owls.offer(moles, usual_swaps)
     expect take_step(owls.client, trade, "accept") == 403
@@ -175,7 +168,8 @@ test "a step is refused for an unseen trade, then the wrong person, then the wro
 
 test "an offer that's withdrawn or declined is over, and stays private" {
   with_server(() => {
-    Office { boss, owls, moles, newts } = three_teams()
+    League { boss, owls, moles } = new_league()
+    newts = add_newts(boss)
     for (manager, step, status) in [
       (owls, "withdraw", "withdrawn"),
       (moles, "decline", "declined"),
@@ -191,7 +185,8 @@ test "an offer that's withdrawn or declined is over, and stays private" {
 
 test "a trade is void for good once either team changes hands" {
   with_server(() => {
-    Office { boss, owls, moles, newts } = three_teams()
+    League { boss, owls, moles } = new_league()
+    newts = add_newts(boss)
     di = sign_up("di")
     (offered, agreed) = (owls.offer(moles, usual_swaps), accepted(moles, owls, usual_swaps))
     unrelated = owls.offer(newts, usual_swaps)
@@ -222,7 +217,8 @@ fn swapped(owls: Roster, moles: Roster) -> (Roster, Roster) {
 
 test "the players move when the commissioner approves, and nothing else changes" {
   with_server(() => {
-    Office { boss, owls, moles, newts } = three_teams()
+    League { boss, owls, moles } = new_league()
+    newts = add_newts(boss)
     before = (owls.roster(), moles.roster())
     plans = [owls, moles].map(it => it.client.get("{it.team}/plan").body)
     trade = accepted(owls, moles, usual_swaps)
@@ -245,7 +241,7 @@ test "the players move when the commissioner approves, and nothing else changes"
 
 test "the commissioner may approve their own team's trade, once it's accepted" {
   with_server(() => {
-    Office { boss, owls, moles, .. } = three_teams()
+    League { boss, owls, moles } = new_league()
     expect boss.put("{owls.team}/manager", `{"manager":"kenesaw"}`).status() == 200
     trade = Manager { ..owls, client: boss }.offer(moles, usual_swaps)
     expect take_step(boss, trade, "approve") == 409 and take_step(boss, trade, "accept") == 403
@@ -256,7 +252,8 @@ test "the commissioner may approve their own team's trade, once it's accepted" {
 
 test "a tired ace is still tired on the new team, and last night's game reads as before" {
   with_server(() => {
-    League { boss, ann: owls, bo: moles } = two_team_season(4)
+    League { boss, owls, moles } = new_league()
+    begin_season(boss, rounds: 4)
     expect boss.post("/seasons/1/nights/1/play", "").status() == 200
     paths = ["/seasons/1/nights/1/games/1", "/seasons/1/nights/1/games/1/play-by-play"]
     told = paths.map(path => boss.get(path).body)
@@ -280,7 +277,8 @@ test "a tired ace is still tired on the new team, and last night's game reads as
 
 test "a trade is void for good once one of its players moves in another" {
   with_server(() => {
-    Office { boss, owls, moles, newts } = three_teams()
+    League { boss, owls, moles } = new_league()
+    newts = add_newts(boss)
     (first, rival) = (accepted(owls, moles, usual_swaps), accepted(owls, newts, [(3, 1)]))
     for_the_mole = newts.offer(moles, [(1, 1), (22, 17)])
 
@@ -320,7 +318,7 @@ test "a trade can't be offered or approved if it would make namesakes teammates"
     expect listed(ann.client).is_empty()
 
     // Swapping the two is allowed, and an offer of one isn't an offer of the other.
-    cy = new_manager(boss, "cy", "Newts")
+    cy = add_newts(boss)
     stale = accepted(cy, ann, [(spares[0], anns)])
     complete(boss, ann, bo, [(anns, bos)])
     expect status_of(cy, stale) == "void"
@@ -340,7 +338,8 @@ test "a trade can't be offered or approved if it would make namesakes teammates"
 
 test "of two approvals at once for one player, just one is made" {
   with_server(() => {
-    Office { boss, owls, moles, newts } = three_teams()
+    League { boss, owls, moles } = new_league()
+    newts = add_newts(boss)
     wanted = [moles.roster().batter(7), newts.roster().batter(1)]
     rivals = [accepted(owls, moles, usual_swaps), accepted(owls, newts, [(3, 1)])]
     statuses =
@@ -354,16 +353,17 @@ test "of two approvals at once for one player, just one is made" {
 
 test "a trade that races a night is wholly before it or wholly after" {
   with_server(() => {
-    League { boss, ann, bo } = two_team_season(2)
-    (owls, moles) = (ann.roster(), bo.roster())
-    paths = ["{accepted(ann, bo, [(14, 14)])}/approve", "/seasons/1/nights/1/play"]
+    League { boss, owls, moles } = new_league()
+    begin_season(boss, rounds: 2)
+    (old_owls, old_moles) = (owls.roster(), moles.roster())
+    paths = ["{accepted(owls, moles, [(14, 14)])}/approve", "/seasons/1/nights/1/play"]
     statuses = simulate(only: [], () => tasks.map_index(2, i => boss.post(paths[i], "").status()))
     expect statuses == [200, 200]
 
     totals = boss.get("/seasons/1/totals")
     lines = totals.int_at("teams.0.pitchers.size")
     expect totals.int_at("teams.1.pitchers.size") == lines
-    (for_owls, for_moles) = if lines == 10 { (owls, moles) } else { (moles, owls) }
+    (for_owls, for_moles) = if lines == 10 { (old_owls, old_moles) } else { (old_moles, old_owls) }
     story = boss.get("/seasons/1/nights/1/games/1/play-by-play")
     expect story.contains("{for_owls.name_of(14)} starts on the mound for Owls.")
     expect story.contains("{for_moles.name_of(14)} starts on the mound for Moles.")
@@ -373,18 +373,20 @@ test "a trade that races a night is wholly before it or wholly after" {
 test "whatever fails, a trade happens wholly or not at all" {
   set_time_limit(5m)
   with_server(() => {
-    League { boss, ann, bo } = two_team_season(4)
+    League { boss, owls, moles } = new_league()
+    begin_season(boss, rounds: 4)
     expect boss.post("/seasons/1/nights/1/play", "").status() == 200
-    (trade, rival) = (accepted(ann, bo, usual_swaps), bo.offer(ann, [(7, 1)]))
-    before = (ann.roster(), bo.roster())
+    (trade, rival) = (accepted(owls, moles, usual_swaps), moles.offer(owls, [(7, 1)]))
+    before = (owls.roster(), moles.roster())
     story = boss.get("/seasons/1/nights/1/games/1/play-by-play").body
     approval = simulate(() => boss.post("{trade}/approve", ""))
 
-    is_done = status_of(ann, trade) == "done"
+    is_done = status_of(owls, trade) == "done"
     if approval.end is :status(200) { expect is_done }
-    expect is_done or status_of(ann, trade) == "accepted"
-    expect status_of(ann, rival) == if is_done { "void" } else { "offered" }
-    expect (ann.roster(), bo.roster()) == if is_done { swapped(before.0, before.1) } else { before }
+    expect is_done or status_of(owls, trade) == "accepted"
+    expect status_of(owls, rival) == if is_done { "void" } else { "offered" }
+    expect (owls.roster(), moles.roster())
+      == if is_done { swapped(before.0, before.1) } else { before }
     expect boss.get("/seasons/1/totals").body.count("traded") == if is_done { 3 } else { 0 }
     expect boss.get("/seasons/1/nights/1/games/1/play-by-play").body == story
   })
