@@ -1,7 +1,7 @@
 import server/scenarios { TestClient, anonymous, kill, power_loss, set_disk_fault, start }
 import ./scenes {
-  League, accepted, add_newts, begin_season, commissioner, new_league, sign_up, take_step,
-  usual_swaps, with_server,
+  League, accepted, add_newts, begin_season, commissioner, new_league, play_night, sign_up,
+  take_step, usual_swaps, with_server,
 }
 
 with scenarios
@@ -37,7 +37,7 @@ test "a commissioner who is replaced keeps their team, and none of their powers"
 
     ford = scenes.log_in("ford")
     expect take_step(ford, trade, "approve") == 200
-    expect ford.post("/seasons/1/nights/1/play", "").status() == 200
+    play_night(ford, 1)
     for name in ["kenesaw", "bo", ""] {
       restart_as(name)
       expect [ford, boss, moles.client].map(is_commissioner) == [true, false, false]

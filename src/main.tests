@@ -5,7 +5,7 @@ import server/scenarios
 import server/two_worlds
 import ./scenes {
   League, accepted, add_newts, begin_season, commissioner, complete, log_in, new_league,
-  new_manager, send_offer, usual_swaps, with_server,
+  new_manager, play_night, send_offer, usual_swaps, with_server,
 }
 
 // This leaves out number 1, which the access test would swap for a pitcher's.
@@ -17,7 +17,7 @@ fn with_league(scene: fn()) {
   with_server(() => {
     boss = new_league().boss
     begin_season(boss, rounds: 1)
-    expect boss.post("/seasons/1/nights/1/play", "").status() == 200
+    play_night(boss, 1)
     scene()
   })
 }
@@ -26,10 +26,10 @@ fn set_up_manager(name: Str) -> Customer {
   boss = commissioner()
   manager = new_manager(boss, name, "{name} team")
   expect manager.client.put("{manager.team}/lineup", lineup).status() == 200
-  expect manager.client.put("{manager.team}/instructions", pinch_hit).status() == 200
+  manager.set_instructions(pinch_hit)
 
   season = boss.post("/seasons", `{"rounds":1}`).int_at("season")
-  expect boss.post("/seasons/{season}/nights/1/play", "").status() == 200
+  play_night(boss, 1, season)
   expect boss.post("/seasons/{season}/end", "").status() == 200
 
   partner = new_manager(boss, "{name}partner", "{name} partners")

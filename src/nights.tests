@@ -5,7 +5,10 @@ import server/scenarios {
 }
 import ./baseball/players { Roster }
 import ./baseball/scorebook { Club, Scorebook }
-import ./scenes { League, add_ants, add_newts, begin_season, new_league, roster_at, with_server }
+import ./scenes {
+  League, add_ants, add_newts, begin_season, new_league, play_night, roster_at, scorebook_in,
+  with_server,
+}
 
 with scenarios
 
@@ -108,10 +111,9 @@ test "a game follows the plan that the manager left" {
   with_server(() => {
     League { boss, owls, .. } = new_league()
     begin_season(boss, rounds: 1)
-    lineup = `{"batting_order":[9,8,7,6,5,4,3,2,1],"rotation":[18]}`
     pinch_hit = `{"instructions":[{"action":"pinch_hit","bring_in":13,"when":{"replacing":7}}]}`
-    expect owls.client.put("{owls.team}/lineup", lineup).status() == 200
-    expect owls.client.put("{owls.team}/instructions", pinch_hit).status() == 200
+    owls.set_lineup([9, 8, 7, 6, 5, 4, 3, 2, 1], [18])
+    owls.set_instructions(pinch_hit)
     wait(day)
 
     played = boss.get("/seasons/1/nights/1/games/1")
@@ -153,9 +155,9 @@ test "fatigue carries from night to night, and a team with the night off rests t
     begin_season(boss, rounds: 2)
     var expected = teams.map(team => roster_at(boss, team))
     for night in 1..=6 {
-      expect boss.post("/seasons/1/nights/{night}/play", "").status() == 200
+      play_night(boss, night)
       played = boss.get("/seasons/1/nights/{night}/games/1")
-      book = json.decode<Scorebook>(played.json_at("scorebook"))
+      book = scorebook_in(played)
       for i, team in teams {
         if Club.all.first_where(it => team.ends_with(played.text_at("{it.name}.id")))
             is some(club) {
@@ -249,7 +251,7 @@ test "whatever fails on a night of two games, each is counted once and each team
     expect nights_played(boss) == 1
     for (number, club) in [(1, Club.away), (1, :home), (2, :away), (2, :home)] {
       played = boss.get("/seasons/1/nights/1/games/{number}")
-      book = json.decode<Scorebook>(played.json_at("scorebook"))
+      book = scorebook_in(played)
       id = played.text_at("{club.name}.id")
       at = teams.find_where(it => it.ends_with(id)) else panic("it's one of the four")
       expect roster_at(boss, teams[at]) == morning_after(evening[at], book, club)

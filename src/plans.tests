@@ -7,7 +7,8 @@ import ./baseball/instructions { Instruction }
 import ./baseball/samples { fresh_roster }
 import ./main
 import ./scenes {
-  League, Manager, begin_season, commissioner, new_league, new_manager, sign_up, with_server,
+  League, Manager, begin_season, commissioner, new_league, new_manager, play_night, sign_up,
+  with_server,
 }
 
 with scenarios
@@ -76,8 +77,7 @@ test "the longest list of instructions is accepted, even if it's indented" {
   longest = listing("\{\"action\":\"replace_pitcher\",\"bring_in\":22,\"when\":{when}}", times: 100)
   body = json.pretty(longest).replace("  ", "    ").replace("\n", "\r\n")
   with_server(() => {
-    Manager { client, team } = new_manager(commissioner(), "ann", "Owls")
-    expect client.put("{team}/instructions", body).status() == 200
+    new_manager(commissioner(), "ann", "Owls").set_instructions(body)
   })
 }
 
@@ -175,16 +175,16 @@ const unused_runners = `
 
 // Plays a night with the same dice each time, and returns what others can then read about it. The
 // teams' ids and the night's time come from the clock, so they're left out.
-fn told_after(anns_lineup: Str, instructions: Str) -> List<Text> {
+fn told_after(rotation: List<Int>, instructions: Str) -> List<Text> {
   var told = List<Text>()
   with Random = FakeRandom {} {
     scenarios.run(main.main, settings: scenes.commissioner_settings, () => {
       League { boss, owls, moles } = new_league()
       begin_season(boss, rounds: 1)
-      expect owls.client.put("{owls.team}/lineup", anns_lineup).status() == 200
-      expect owls.client.put("{owls.team}/instructions", instructions).status() == 200
-      night = boss.post("/seasons/1/nights/1/play", "")
-      expect night.status() == 200
+      owls.set_lineup([13, 12, 11, 10, 9, 8, 7, 6, 5], rotation)
+      owls.set_instructions(instructions)
+      play_night(boss, 1)
+      tonight = boss.get("/seasons/1/nights/1").text_at("at")
 
       game = "/seasons/1/nights/1/games/1"
       expect boss.get("{game}/play-by-play").contains("by instruction 2.")
@@ -201,7 +201,7 @@ fn told_after(anns_lineup: Str, instructions: Str) -> List<Text> {
         "{owls.team}/plan",
       ] {
         for outsider in [boss, moles.client] {
-          body = outsider.get(path).body.replace(night.text_at("at"), "tonight")
+          body = outsider.get(path).body.replace(tonight, "tonight")
           told.push(body.replace(owls.team_id(), "owls").replace(moles.team_id(), "moles"))
         }
       }
@@ -212,6 +212,5 @@ fn told_after(anns_lineup: Str, instructions: Str) -> List<Text> {
 }
 
 test "after the game, nobody can tell what the unused parts of a plan were" {
-  expect told_after(lineup, unused_relief)
-    == told_after(lineup.replace("14]", "21,15]"), unused_runners)
+  expect told_after([18, 14], unused_relief) == told_after([18, 21, 15], unused_runners)
 }

@@ -4,9 +4,10 @@ import random
 import tasks
 import server/scenarios { kill, start }
 import ./baseball/players { Roster }
-import ./baseball/scorebook { Club, Scorebook }
+import ./baseball/scorebook { Club }
 import ./scenes {
-  League, Manager, add_newts, begin_season, complete, new_league, sign_up, with_server,
+  League, Manager, add_newts, begin_season, complete, new_league, play_night, scorebook_in, sign_up,
+  with_server,
 }
 
 with scenarios
@@ -50,11 +51,6 @@ fn roles_in(reply: Str) -> Roles {
 
 fn Manager.roles(self) -> Roles { roles_in(@client.get(@team).body) }
 
-fn Manager.set_lineup(self, batting_order: List<Int>, rotation: List<Int>) {
-  sent = json.object().put("batting_order", batting_order).put("rotation", rotation).finish()
-  expect @client.put("{@team}/lineup", sent).status() == 200
-}
-
 const standard = Roles {
   lineup: [1, 2, 3, 4, 5, 6, 7, 8, 9],
   bench: [10, 11, 12, 13],
@@ -69,12 +65,6 @@ const shuffled = Roles {
   rotation: [15, 20],
   bullpen: [14, 16, 17, 18, 19, 21, 22],
   starts_next: [20],
-}
-
-// Returns the scorebook of the night's first game. The Owls are away on odd nights.
-fn League.play(self, night: Int) -> Scorebook {
-  expect @boss.post("/seasons/1/nights/{night}/play", "").status() == 200
-  json.decode<Scorebook>(@boss.get("/seasons/1/nights/{night}/games/1").json_at("scorebook"))
 }
 
 test "a new team has the standard plan's roles, and its pinch hitters are on the bench" {
@@ -96,37 +86,38 @@ test "a new lineup shows at once, and after a restart" {
 
 test "the morning after, the next pitcher is up, and substitutes keep their roles" {
   with_server(() => {
-    league = new_league()
-    begin_season(league.boss, rounds: 4)
-    first = league.play(1)
+    League { boss, owls, .. } = new_league()
+    begin_season(boss, rounds: 4)
+    play_night(boss, 1)
+    first = scorebook_in(boss.get("/seasons/1/nights/1/games/1"))
     expect first.halves.any(half => {
       half.events.any(it => it is :substitution(made) and made.club is :away)
     })
 
-    expect league.owls.roster().pitcher(14).fatigue > 0
-    expect league.owls.roles() == Roles { ..standard, starts_next: [15] }
-    expect league.play(2).home_starters.pitcher == 15
+    expect owls.roster().pitcher(14).fatigue > 0
+    expect owls.roles() == Roles { ..standard, starts_next: [15] }
+    play_night(boss, 2)
+    expect scorebook_in(boss.get("/seasons/1/nights/2/games/1")).home_starters.pitcher == 15
   })
 }
 
 test "a rotation of one starts next, however tired" {
   with_server(() => {
-    league = new_league()
-    begin_season(league.boss, rounds: 4)
-    league.owls.set_lineup(standard.lineup, [14])
-    _ = league.play(1)
-    expect league.owls.roster().pitcher(14).fatigue > 0
-    expect league.owls.roles()
+    League { boss, owls, .. } = new_league()
+    begin_season(boss, rounds: 4)
+    owls.set_lineup(standard.lineup, [14])
+    play_night(boss, 1)
+    expect owls.roster().pitcher(14).fatigue > 0
+    expect owls.roles()
       == Roles { ..standard, rotation: [14], bullpen: [15, 16, 17, 18, 19, 20, 21, 22] }
   })
 }
 
 test "a traded player takes the shirt's role, and a rested one can start next" {
   with_server(() => {
-    league = new_league()
-    begin_season(league.boss, rounds: 4)
-    League { boss, owls, moles } = league
-    _ = league.play(1)
+    League { boss, owls, moles } = new_league()
+    begin_season(boss, rounds: 4)
+    play_night(boss, 1)
     (old_owls, old_moles) = (owls.roster(), moles.roster())
     expect owls.roles().starts_next == [15]
 
@@ -166,28 +157,27 @@ test "anyone but the manager gets the same players with no roles, even the commi
 
 test "between seasons and before a night off, the starter goes by the fatigue that's shown" {
   with_server(() => {
-    league = new_league()
-    begin_season(league.boss, rounds: 1)
-    _ = league.play(1)
-    expect league.owls.roles().starts_next == [15]
+    League { boss, owls, moles } = new_league()
+    begin_season(boss, rounds: 1)
+    play_night(boss, 1)
+    expect owls.roles().starts_next == [15]
 
     // A third team gives the Owls night 1 off, and the Moles night 2.
-    _ = add_newts(league.boss)
-    begin_season(league.boss, rounds: 1)
-    expect league.owls.roles().starts_next == [14]
-    expect league.boss.post("/seasons/2/nights/1/play", "").status() == 200
-    expect not league.boss.get("/seasons/2/nights/2").contains("Moles")
-    expect league.moles.roles().starts_next == [15]
+    _ = add_newts(boss)
+    begin_season(boss, rounds: 1)
+    expect owls.roles().starts_next == [14]
+    play_night(boss, 1, season: 2)
+    expect not boss.get("/seasons/2/nights/2").contains("Moles")
+    expect moles.roles().starts_next == [15]
   })
 }
 
 test "a roster that's read during a night and a new lineup shows the roles of one moment" {
   with_server(() => {
-    league = new_league()
-    begin_season(league.boss, rounds: 2)
-    owls = league.owls
+    League { boss, owls, .. } = new_league()
+    begin_season(boss, rounds: 2)
     seen = simulate(only: [], () => tasks.map_index(3, i => {
-      if i == 0 { _ = league.play(1) }
+      if i == 0 { play_night(boss, 1) }
       if i == 1 { owls.set_lineup(shuffled.lineup, [20, 15]) }
       owls.client.get(owls.team).body
     }))
@@ -243,9 +233,9 @@ test "through a season of new lineups and trades, each team starts as it was sho
         expect shown[i].starts_next == [best_rested(manager.roster(), rotations[i])]
       }
 
-      expect boss.post("/seasons/1/nights/{night}/play", "").status() == 200
+      play_night(boss, night)
       played = boss.get("/seasons/1/nights/{night}/games/1")
-      book = json.decode<Scorebook>(played.json_at("scorebook"))
+      book = scorebook_in(played)
       for club in Club.all {
         id = played.text_at("{club.name}.id")
         i = managers.find_where(it => it.team_id() == id) else panic("it's one of the three")

@@ -2,6 +2,7 @@
 import json
 import server/scenarios { Reply, TestClient, anonymous, as_user }
 import ./baseball/players { Roster }
+import ./baseball/scorebook { Scorebook }
 import ./main
 
 pub const commissioner_settings: [Str; 2] = [
@@ -54,6 +55,13 @@ pub fn begin_season(boss: TestClient, rounds: Int) {
   expect boss.post("/seasons", json.object().put("rounds", rounds).finish()).status() == 201
 }
 
+// Plays the next night early. In a league of two, the Owls are away on odd nights.
+pub fn play_night(boss: TestClient, night: Int, season: Int = 1) {
+  expect boss.post("/seasons/{season}/nights/{night}/play", "").status() == 200
+}
+
+pub fn scorebook_in(game: Reply) -> Scorebook { json.decode<Scorebook>(game.json_at("scorebook")) }
+
 pub fn roster_at(client: TestClient, team: Str) -> Roster {
   json.decode<Roster>(client.get(team).json_at("roster"))
 }
@@ -61,6 +69,15 @@ pub fn roster_at(client: TestClient, team: Str) -> Roster {
 pub fn Manager.team_id(self) -> Str { @team.trim_prefix("/teams/") }
 
 pub fn Manager.roster(self) -> Roster { roster_at(@client, @team) }
+
+pub fn Manager.set_lineup(self, batting_order: List<Int>, rotation: List<Int>) {
+  sent = json.object().put("batting_order", batting_order).put("rotation", rotation).finish()
+  expect @client.put("{@team}/lineup", sent).status() == 200
+}
+
+pub fn Manager.set_instructions(self, body: Str) {
+  expect @client.put("{@team}/instructions", body).status() == 200
+}
 
 // Each swap is the number to give and the number to get.
 pub const usual_swaps: [(Int, Int); 2] = [(3, 7), (14, 17)]

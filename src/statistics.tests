@@ -1,8 +1,9 @@
 import random
 import server/scenarios { TestClient }
-import ./baseball/scorebook { Club, Play, Scorebook }
+import ./baseball/scorebook { Club, Play }
 import ./scenes {
-  League, Manager, add_newts, begin_season, complete, new_league, usual_swaps, with_server,
+  League, Manager, add_newts, begin_season, complete, new_league, play_night, scorebook_in,
+  usual_swaps, with_server,
 }
 
 test "a season's totals agree with its play-by-play" with scenarios {
@@ -11,10 +12,10 @@ test "a season's totals agree with its play-by-play" with scenarios {
     begin_season(boss, rounds: 6)
     var batted = List<Play>(), pitched = List<Play>()
     for night in 1..=6 {
-      expect boss.post("/seasons/1/nights/{night}/play", "").status() == 200
+      play_night(boss, night)
       played = boss.get("/seasons/1/nights/{night}/games/1")
       club: Club = if played.text_at("home.name") == "Owls" { :home } else { :away }
-      for half in json.decode<Scorebook>(played.json_at("scorebook")).halves {
+      for half in scorebook_in(played).halves {
         for event in half.events {
           :play(play) = event else continue
           if half.batting == club { batted.push(play) } else { pitched.push(play) }
@@ -53,10 +54,10 @@ test "the standings agree with the play-by-play" with scenarios {
 
     var wins: Map<Text, Int> = Map.of_pairs([("Owls", 0), ("Moles", 0)]), runs = Map<Text, Int>()
     for night in 1..=7 {
-      expect boss.post("/seasons/1/nights/{night}/play", "").status() == 200
+      play_night(boss, night)
       played = boss.get("/seasons/1/nights/{night}/games/1")
       var home_lead = 0
-      for half in json.decode<Scorebook>(played.json_at("scorebook")).halves {
+      for half in scorebook_in(played).halves {
         runs.get_or_insert(played.text_at("{half.batting.name}.name"), 0) += half.runs
         home_lead += if half.batting is :home { half.runs } else { -half.runs }
       }
@@ -95,7 +96,7 @@ test "figures stay with the player who earned them, under the team of the time" 
   with_server(() => {
     League { boss, owls, moles } = new_league()
     begin_season(boss, rounds: 4)
-    expect boss.post("/seasons/1/nights/1/play", "").status() == 200
+    play_night(boss, 1)
     expect not boss.get("/seasons/1/totals").contains("traded")
     (before, old_moles) = (checked_totals(owls, 1), moles.roster())
 
@@ -113,7 +114,7 @@ test "figures stay with the player who earned them, under the team of the time" 
     expected.pitchers[0].name = before.pitchers[0].name
     expect checked_totals(owls, 1) == expected
 
-    expect boss.post("/seasons/1/nights/2/play", "").status() == 200
+    play_night(boss, 2)
     batters = checked_totals(owls, 1).batters
     expect batters[2].counts.value.games == 1
     expect batters[13].counts.value == before.batters[2].counts.value
@@ -131,7 +132,7 @@ test "a trade after a season leaves it as it was, and counts from the next" with
   with_server(() => {
     League { boss, owls, moles } = new_league()
     begin_season(boss, rounds: 1)
-    expect boss.post("/seasons/1/nights/1/play", "").status() == 200
+    play_night(boss, 1)
     (before, old_owls, old_moles) = (first_season(boss), owls.roster(), moles.roster())
     complete(boss, owls, moles, usual_swaps)
     expect first_season(boss) == before
@@ -144,7 +145,7 @@ test "a trade after a season leaves it as it was, and counts from the next" with
     expect bos.batters[6].name == old_owls.name_of(3)
       and bos.pitchers[3].name == old_owls.name_of(14)
 
-    expect boss.post("/seasons/2/nights/1/play", "").status() == 200
+    play_night(boss, 1, season: 2)
     complete(boss, owls, moles, [(1, 1), (3, 2)])
     expect first_season(boss) == before
   })
@@ -154,7 +155,7 @@ test "a season that's ended just after a trade keeps the totals that it had" wit
   with_server(() => {
     League { boss, owls, moles } = new_league()
     begin_season(boss, rounds: 2)
-    expect boss.post("/seasons/1/nights/1/play", "").status() == 200
+    play_night(boss, 1)
     complete(boss, owls, moles, usual_swaps)
     before = first_season(boss)
     expect boss.post("/seasons/1/end", "").status() == 200
@@ -204,9 +205,9 @@ test "no mix of trades, nights and seasons changes the past or loses a player" w
       } else if rng.below(4) == 0 {
         expect boss.post("/seasons/{season}/end", "").status() == 200
       } else {
-        night = "/seasons/{season}/nights/{latest.int_at("nights_played") + 1}"
-        expect boss.post("{night}/play", "").status() == 200
-        path = "{night}/games/1/play-by-play"
+        night = latest.int_at("nights_played") + 1
+        play_night(boss, night, season)
+        path = "/seasons/{season}/nights/{night}/games/1/play-by-play"
         past[path] = boss.get(path).body
       }
 

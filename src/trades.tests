@@ -3,7 +3,7 @@ import server/scenarios { TestClient, anonymous, day, kill, move_clock, start }
 import ./baseball/players { Batter, Pitcher }
 import ./scenes {
   League, Manager, accepted, add_newts, begin_season, commissioner, complete, new_league,
-  new_manager, send_offer, sign_up, take_step, usual_swaps, with_server,
+  new_manager, play_night, send_offer, sign_up, take_step, usual_swaps, with_server,
 }
 
 with scenarios
@@ -254,7 +254,7 @@ test "a tired ace is still tired on the new team, and last night's game reads as
   with_server(() => {
     League { boss, owls, moles } = new_league()
     begin_season(boss, rounds: 4)
-    expect boss.post("/seasons/1/nights/1/play", "").status() == 200
+    play_night(boss, 1)
     paths = ["/seasons/1/nights/1/games/1", "/seasons/1/nights/1/games/1/play-by-play"]
     told = paths.map(path => boss.get(path).body)
     (old_owls, old_moles) = (owls.roster(), moles.roster())
@@ -262,7 +262,7 @@ test "a tired ace is still tired on the new team, and last night's game reads as
     expect old_owls.pitcher(14).fatigue > 0 and owls.roster().pitcher(14).fatigue == 0
     expect moles.roster().pitcher(17).fatigue == old_owls.pitcher(14).fatigue
 
-    expect boss.post("/seasons/1/nights/2/play", "").status() == 200
+    play_night(boss, 2)
     played = boss.get("/seasons/1/nights/2/games/1")
     expect played.text_at("home.name") == "Owls"
     expect played.int_at("scorebook.home_starters.pitcher") == 14
@@ -375,7 +375,7 @@ test "whatever fails, a trade happens wholly or not at all" {
   with_server(() => {
     League { boss, owls, moles } = new_league()
     begin_season(boss, rounds: 4)
-    expect boss.post("/seasons/1/nights/1/play", "").status() == 200
+    play_night(boss, 1)
     (trade, rival) = (accepted(owls, moles, usual_swaps), moles.offer(owls, [(7, 1)]))
     before = (owls.roster(), moles.roster())
     story = boss.get("/seasons/1/nights/1/games/1/play-by-play").body
