@@ -48,21 +48,29 @@ fn anns_plan() -> Plan {
   Plan { ..plan.standard(), instructions: plan.standard().instructions[1..] }
 }
 
-// Returns the rule that stops `user_id` from making this edit, in a league where Ann manages the
-// Owls. The first of three nights has been played, and the second has two games.
-fn broken_rule(user_id: Str, make_edit: fn(edit State)) -> Text? {
-  var before = State {}
-  before.teams.insert("owls", Team { name: "Owls", manager: "ann" })
-  before.plans.insert("owls", Private("owls", anns_plan()))
-  before.seasons.insert(1, season_of(3, played: 1))
-  save_result(edit before, (1, 1, 1), 3, 2)
-  for key in [(1, 2, 1), (1, 2, 2), (1, 3, 1)] { before.games.insert(key, unplayed) }
-
+// Returns the rule that stops `user_id` from making this edit to the league.
+fn broken_rule_in(before: State, user_id: Str, make_edit: fn(edit State)) -> Text? {
   role = if user_id == "commissioner" { commissioner_role } else { 0 }
   var after = copy before, tx = saved_state.fake_tx(user_id, Moment.epoch(), role)
   make_edit(edit after)
   saved_state.run_rules(before, after, edit tx)
   tx.broken_rule.map(rule => "{rule.text()}")
+}
+
+// Ann manages the Owls, and has a plan of her own. The first of three nights has been played, and
+// the second has two games.
+fn usual_league() -> State {
+  var state = State {}
+  state.teams.insert("owls", Team { name: "Owls", manager: "ann" })
+  state.plans.insert("owls", Private("owls", anns_plan()))
+  state.seasons.insert(1, season_of(3, played: 1))
+  save_result(edit state, (1, 1, 1), 3, 2)
+  for key in [(1, 2, 1), (1, 2, 2), (1, 3, 1)] { state.games.insert(key, unplayed) }
+  state
+}
+
+fn broken_rule(user_id: Str, make_edit: fn(edit State)) -> Text? {
+  broken_rule_in(usual_league(), user_id, make_edit)
 }
 
 fn is_allowed(user_id: Str, make_edit: fn(edit State)) -> Bool {
@@ -148,14 +156,9 @@ test "every letter matches its capital and its small form" {
 }
 
 test "a team that was saved with a name like another's can still change hands" {
-  var before = State {}
-  before.teams.insert("owls", Team { name: "Owls", manager: "ann" })
+  var before = usual_league()
   add_team(edit before, "Owls\u{200b}")
-  var after = copy before
-  var tx = saved_state.fake_tx("commissioner", Moment.epoch(), commissioner_role)
-  hand_to_bo(edit after)
-  saved_state.run_rules(before, after, edit tx)
-  expect tx.broken_rule is none
+  expect broken_rule_in(before, "commissioner", hand_to_bo) is none
 }
 
 test "while a team keeps its manager, nobody else changes its plan" {
@@ -271,17 +274,14 @@ const stages = Status.all.filter(it => it is not :void)
 fn trade_at(stage: Status) -> Trade { Trade { offer: anns_offer, stage } }
 
 fn may_save(user_id: Str, was: Trade?, now: Trade?) -> Bool {
-  var before = State {}
-  before.teams.insert("owls", Team { name: "Owls", manager: "ann" })
+  var before = usual_league()
   before.teams.insert("moles", Team { name: "Moles", manager: "bo" })
   before.turnovers.put(("moles", 7), 1)
   if was is some(trade) { before.trades.insert("trade", trade) }
 
-  role = if user_id == "commissioner" { commissioner_role } else { 0 }
-  var after = copy before, tx = saved_state.fake_tx(user_id, Moment.epoch(), role)
-  if now is some(trade) { after.trades.put("trade", trade) } else { after.trades.remove("trade") }
-  saved_state.run_rules(before, after, edit tx)
-  tx.broken_rule is none
+  broken_rule_in(before, user_id, state => {
+    if now is some(trade) { state.trades.put("trade", trade) } else { state.trades.remove("trade") }
+  }) is none
 }
 
 test "a trade begins as its own manager's offer to the other team's" {
