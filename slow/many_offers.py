@@ -8,16 +8,9 @@ import pathlib
 import sys
 
 sys.path.append(str(pathlib.Path(__file__).parent.parent / "test"))
-from league_client import call, start, token_from, trade
+from league_client import Server, call, numbers_without_namesakes, token_from, trade
 
 OFFERS = 200_000
-
-
-def numbers_without_namesakes(boss, teams):
-    rosters = [call(boss, "GET", f"/teams/{id}")["roster"] for id in teams]
-    players = [player for roster in rosters for player in roster["batters"] + roster["pitchers"]]
-    names = [player["name"] for player in players]
-    return sorted(set(range(1, 23)) - {p["number"] for p in players if names.count(p["name"]) > 1})
 
 
 def offer(manager, team, numbers):
@@ -37,8 +30,7 @@ def pages(viewer):
         query = "?before=" + page["trades"][-1]["id"]
 
 
-server = start()
-try:
+with Server() as server:
     boss = token_from("/login", "kenesaw")
     ann, bo, cy, _ = (token_from("/join", name) for name in ["ann", "bo", "cy", "di"])
     teams = [call(boss, "POST", "/teams", {"name": name, "manager": name})["id"] for name in ["ann", "bo", "cy"]]
@@ -58,8 +50,4 @@ try:
     for _ in range(2):
         assert pages(bo) == [expected[at:at + 1000] for at in range(0, len(expected), 1000)]
         assert pages(cy) == [[newest, done]]
-        server.kill()
-        server.wait()
-        server = start()
-finally:
-    server.kill()
+        server.kill_and_restart()

@@ -4,9 +4,8 @@ import os
 import pathlib
 import shutil
 import subprocess
-import time
 
-from league_client import call, start, token_from, trade
+from league_client import Server, call, distant_hour, numbers_without_namesakes, token_from, trade
 
 README = pathlib.Path(__file__).parent.parent / "README.md"
 
@@ -16,11 +15,6 @@ def follow(heading):
     _, section = README.read_text().split(f"### {heading}\n")
     commands = section.split("```sh\n")[1].split("```")[0]
     return subprocess.run(["sh", "-c", commands]).returncode == 0
-
-
-def stop(server):
-    server.terminate()
-    assert server.wait(60) == 0
 
 
 def cut_in_half(file):
@@ -41,27 +35,19 @@ def read_league(managers):
     ]
 
 
-def without_namesake(boss, teams):
-    rosters = [call(boss, "GET", f"/teams/{team}")["roster"] for team in teams]
-    names = [player["name"] for roster in rosters for player in roster["batters"] + roster["pitchers"]]
-    return next(n for n in range(1, 14) if all(names.count(r["batters"][n - 1]["name"]) == 1 for r in rosters))
-
-
-server = start()
-try:
+with Server() as server:
     boss, ann, bo = token_from("/login", "kenesaw"), token_from("/join", "ann"), token_from("/join", "bo")
     owls, moles = (call(boss, "POST", "/teams", {"name": name, "manager": name})["id"] for name in ["ann", "bo"])
     managers = [(ann, owls), (bo, moles)]
     call(ann, "PUT", f"/teams/{owls}/lineup", {"batting_order": list(range(13, 4, -1)), "rotation": [15, 16]})
 
-    # The first night is half a day away, so that the clock doesn't play it before this script does.
-    call(boss, "POST", "/seasons", {"rounds": 5, "hour": (time.gmtime().tm_hour + 12) % 24})
+    call(boss, "POST", "/seasons", {"rounds": 5, "hour": distant_hour()})
     for night in [1, 2, 3]:
         call(boss, "POST", f"/seasons/1/nights/{night}/play")
-    number = without_namesake(boss, [owls, moles])
+    number = numbers_without_namesakes(boss, [owls, moles])[0]
     trade(boss, ann, bo, moles, [(number, number)])
     league = read_league(managers)
-    stop(server)
+    server.stop()
     assert follow("Backing up")
 
     # After a clean stop, a journal that's cut short is refused.
@@ -71,10 +57,10 @@ try:
     # The first restore replaces damaged data, and the second has none to replace.
     for _ in range(2):
         assert follow("Restoring")
-        server = start()
+        server.start()
         assert read_league(managers) == league
         call(boss, "POST", "/seasons/1/nights/4/play")
-        stop(server)
+        server.stop()
         shutil.rmtree("data")
 
     # A damaged backup replaces nothing.
@@ -85,5 +71,3 @@ try:
     cut_in_half(backup)
     assert not follow("Restoring")
     assert newest_journal().read_bytes() == journal
-finally:
-    server.kill()

@@ -5,10 +5,9 @@ It runs in an empty folder, with the program's path in PROGRAM, a free port in P
 port's address in URL.
 """
 import json
-import time
 import urllib.error
 
-from league_client import call, shown_starters, start, token_from, trade
+from league_client import Server, call, distant_hour, shown_starters, token_from, trade
 
 TEAMS, ROUNDS, NIGHTS = 64, 5, 315
 
@@ -70,30 +69,22 @@ def check_books(boss):
     assert "Final: " in call(boss, "GET", f"/seasons/1/nights/{NIGHTS}/games/32/play-by-play")
 
 
-server = start()
-try:
+with Server() as server:
     boss = token_from("/login", "kenesaw")
     teams = [add_team(boss, number) for number in range(TEAMS)]
     check_league_is_full(boss)
 
-    # The first night is half a day away, so that the clock doesn't play it before this script does.
-    hour = (time.gmtime().tm_hour + 12) % 24
-    assert call(boss, "POST", "/seasons", {"rounds": ROUNDS, "hour": hour})["nights"] == NIGHTS
+    assert call(boss, "POST", "/seasons", {"rounds": ROUNDS, "hour": distant_hour()})["nights"] == NIGHTS
     play(boss, teams, 1, NIGHTS // 2)
 
     before = call(boss, "GET", "/seasons/1/standings")
     games = [f"/seasons/1/nights/{NIGHTS // 2}/games/{n + 1}/play-by-play" for n in range(TEAMS // 2)]
     stories = [call(boss, "GET", game) for game in games]
-    server.kill()
-    server.wait()
-    server = start()
+    server.kill_and_restart()
     assert call(boss, "GET", "/seasons/1/standings") == before
 
     play(boss, teams, NIGHTS // 2 + 1, NIGHTS)
     check_books(boss)
     assert len(call(boss, "GET", "/trades")["trades"]) > NIGHTS // 2
     assert [call(boss, "GET", game) for game in games] == stories
-    server.terminate()
-    assert server.wait(60) == 0
-finally:
-    server.kill()
+    server.stop()

@@ -1,18 +1,49 @@
 """Starts the built server and calls it, for the scripts in this folder."""
 import json
 import os
+import pathlib
+import shutil
 import subprocess
+import time
 import urllib.error
 import urllib.request
 
 PASSWORD = "a long password"
 
 
-def start(commissioner="kenesaw"):
-    settings = {"COMMISSIONER_NAME": commissioner, "COMMISSIONER_PASSWORD": PASSWORD} if commissioner else {}
-    server = subprocess.Popen([os.environ["PROGRAM"]], env=os.environ | settings, stdout=subprocess.PIPE)
-    assert server.stdout.readline().startswith(b"ready")
-    return server
+class Server:
+    """Runs the server for the length of a `with` block. The commissioner is a name, or None."""
+
+    def __init__(self, commissioner="kenesaw"):
+        self.start(commissioner)
+
+    def __enter__(self):
+        return self
+
+    def __exit__(self, *_):
+        self.kill()
+
+    def start(self, commissioner="kenesaw"):
+        settings = {"COMMISSIONER_NAME": commissioner, "COMMISSIONER_PASSWORD": PASSWORD} if commissioner else {}
+        self.process = subprocess.Popen([os.environ["PROGRAM"]], env=os.environ | settings, stdout=subprocess.PIPE)
+        assert self.process.stdout.readline().startswith(b"ready")
+
+    def stop(self):
+        self.process.terminate()
+        assert self.process.wait(60) == 0
+
+    def kill(self):
+        self.process.kill()
+        self.process.wait()
+
+    def kill_and_restart(self, commissioner="kenesaw"):
+        self.kill()
+        self.start(commissioner)
+
+
+def unpack_old_league(name):
+    """Unpacks the data that an earlier version saved, from a zip file in this folder."""
+    shutil.unpack_archive(pathlib.Path(__file__).with_name(name))
 
 
 def call(token, method, path, body=None, as_text=False):
@@ -37,6 +68,19 @@ def refusal(token, method, path, body=None):
 
 def token_from(path, name):
     return call(None, "POST", path, {"name": name, "password": PASSWORD})["token"]
+
+
+def distant_hour():
+    """An hour that's half a day away, so that the clock doesn't play a night before a script does."""
+    return (time.gmtime().tm_hour + 12) % 24
+
+
+def numbers_without_namesakes(boss, teams):
+    """Names are drawn at random, so this finds the shirts that these teams can surely swap."""
+    rosters = [call(boss, "GET", f"/teams/{team}")["roster"] for team in teams]
+    players = [player for roster in rosters for player in roster["batters"] + roster["pitchers"]]
+    names = [player["name"] for player in players]
+    return sorted(set(range(1, 23)) - {p["number"] for p in players if names.count(p["name"]) > 1})
 
 
 def trade(boss, manager, other_manager, other_team, swaps):

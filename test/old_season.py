@@ -4,10 +4,8 @@
 In before_trades.zip, Ann's Owls and Bo's Moles have played a season of one round.
 """
 import hashlib
-import pathlib
-import shutil
 
-from league_client import call, shown_starters, start, token_from, trade
+from league_client import Server, call, shown_starters, token_from, trade, unpack_old_league
 
 # The start of the SHA-256 of each of that program's replies about season 1.
 OLD_REPLIES = {
@@ -30,9 +28,8 @@ def names(boss, season):
     return [[line["name"] for line in team["batters"] + team["pitchers"]] for team in teams]
 
 
-shutil.unpack_archive(pathlib.Path(__file__).with_name("before_trades.zip"))
-server = start()
-try:
+unpack_old_league("before_trades.zip")
+with Server() as server:
     boss, ann, bo = (token_from("/login", name) for name in ["kenesaw", "ann", "bo"])
     check_first_season(boss)
 
@@ -43,14 +40,10 @@ try:
     trade(boss, ann, bo, moles_id, swaps)
     check_first_season(boss)
 
-    server.kill()
-    server.wait()
-    server = start()
+    server.kill_and_restart()
     call(boss, "POST", "/seasons", {"rounds": 1})
     owls, moles = names(boss, 1)
     for give, get in swaps:
         owls[give - 1], moles[get - 1] = moles[get - 1], owls[give - 1]
     assert names(boss, 2) == [owls, moles]
     check_first_season(boss)
-finally:
-    server.kill()

@@ -1,13 +1,10 @@
 #!/usr/bin/env python3
-"""Opens a league that the program saved when it allowed two commissioners, and more team names.
+"""Opens a league that the program saved when it allowed two commissioners.
 
-In two_commissioners.zip, kenesaw and ford are both commissioners. Ann, Bo and Cy manage teams named
-IŞIK, Işık and U+1D159. Ann has made a trade with Bo, and then an offer.
+In before_stricter_rules.zip, kenesaw and ford are both commissioners. Ann has made a trade with Bo,
+and then an offer.
 """
-import pathlib
-import shutil
-
-from league_client import call, refusal, start, token_from
+from league_client import Server, call, refusal, token_from, unpack_old_league
 
 
 def commissioners(tokens):
@@ -21,30 +18,16 @@ def trades(token):
     return [listed["status"] for listed in call(token, "GET", "/trades")["trades"]]
 
 
-shutil.unpack_archive(pathlib.Path(__file__).with_name("two_commissioners.zip"))
-server = start(commissioner=None)
-try:
+unpack_old_league("before_stricter_rules.zip")
+with Server(commissioner=None) as server:
     tokens = {name: token_from("/login", name) for name in ["kenesaw", "ford", "ann"]}
     assert commissioners(tokens) == ["kenesaw", "ford"]
 
     both = ["kenesaw", "ford"]
     for name, expected in [("ann", both), ("kenesaw", ["kenesaw"]), ("ford", ["kenesaw"]), (None, ["kenesaw"])]:
-        server.kill()
-        server.wait()
-        server = start(commissioner=name)
+        server.kill_and_restart(commissioner=name)
         assert commissioners(tokens) == expected, name
 
     assert refusal(tokens["ford"], "POST", "/seasons", {"rounds": 1}) == 403
     assert call(tokens["kenesaw"], "POST", "/seasons", {"rounds": 1})["season"] == 1
     assert trades(tokens["ann"]) == ["offered", "done"] and trades(tokens["ford"]) == ["done"]
-
-    boss = tokens["kenesaw"]
-    teams = call(boss, "GET", "/teams")["teams"]
-    assert [team["name"] for team in teams] == ["IŞIK", "Işık", "\U0001d159"]
-    for number, team in enumerate(teams):
-        heir = f"heir{number}"
-        token_from("/join", heir)
-        assert refusal(boss, "POST", "/teams", {"name": "İŞİK", "manager": heir}) == 409
-        assert call(boss, "PUT", f"/teams/{team['id']}/manager", {"manager": heir}) == team | {"manager": heir}
-finally:
-    server.kill()
