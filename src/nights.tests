@@ -200,6 +200,27 @@ test "the commissioner can play only the next night early, and only once" {
   })
 }
 
+fn time_of(client: TestClient, night: Int) -> Moment {
+  json.decode<Moment>(client.get("/seasons/1/nights/{night}").json_at("at"))
+}
+
+test "a night that's played early shows when it was played, and moves no other" {
+  with_server(() => {
+    boss = new_league().boss
+    _ = add_newts(boss)
+    begin_season(boss, rounds: 1)
+    scheduled = [1, 2, 3].map(night => time_of(boss, night))
+    wait(1h)
+
+    // A reply gives a time in whole milliseconds.
+    asked_at = Clock.now()
+    play_night(boss, 1)
+    expect asked_at.ms() <= time_of(boss, 1).ms() <= Clock.now().ms() < scheduled[0].ms()
+    expect time_of(boss, 2) == scheduled[1] and time_of(boss, 3) == scheduled[2]
+    expect next_night_at(boss, 1) == scheduled[1]
+  })
+}
+
 test "a season that's ended early keeps its results, and plays no more" {
   with_server(() => {
     League { boss, .. } = new_league()

@@ -1,7 +1,8 @@
 import tasks
 import server/scenarios
 import ./scenes {
-  League, add_newts, begin_season, commissioner, new_league, new_manager, with_server,
+  League, add_ants, add_newts, begin_season, commissioner, new_league, new_manager, play_night,
+  with_server,
 }
 
 test "the commissioner begins one season at a time" with scenarios {
@@ -47,4 +48,51 @@ test "there's one game time each day, even when the clocks skip or repeat its ho
   new_year = time.parse("2027-01-01T12:00:00Z") else panic("that's a time")
   dates = game_times(chicago, each(0, 1, 2, 23), new_year, 366).map(it => chicago.to_local(it).date)
   for i in 1..366 { expect time.days_between(dates[i - 1], dates[i]) == 1 }
+}
+
+test "the longest season can be read before a game, and leaves out a later team" with scenarios {
+  with_server(() => {
+    boss = new_league().boss
+    _ = add_newts(boss)
+    begun = boss.post("/seasons", `{"rounds":122}`)
+    expect begun.status() == 201 and begun.int_at("nights") == 366
+    expect boss.get("/seasons/1/nights/366").status() == 200
+    expect boss.get("/seasons/1/nights/367").status() == 404
+
+    ants = add_ants(boss)
+    standings = boss.get("/seasons/1/standings")
+    expect standings.int_at("standings.size") == 3
+    for i, name in ["Moles", "Newts", "Owls"] {
+      expect standings.text_at("standings.{i}.team.name") == name
+      expect standings.int_at("standings.{i}.place") == 1
+      expect standings.json_at("standings.{i}.games_behind") == "0.0"
+    }
+
+    totals = boss.get("/seasons/1/totals")
+    expect List.filled_by(totals.int_at("teams.size"), i => totals.text_at("teams.{i}.team.name"))
+      == ["Owls", "Moles", "Newts"]
+    expect boss.get("/seasons/1/totals?team={ants.team_id()}").status() == 404
+  })
+}
+
+test "ending a season that's over changes nothing, and leaves the next under way" with scenarios {
+  with_server(() => {
+    boss = new_league().boss
+    _ = add_newts(boss)
+    begin_season(boss, rounds: 1)
+    for night in 1..=3 { play_night(boss, night) }
+    begin_season(boss, rounds: 1)
+    paths = ["/seasons", "/seasons/1/standings", "/seasons/1/totals", "/seasons/2/nights/3"]
+    before = paths.map(path => boss.get(path).body)
+
+    ended = boss.post("/seasons/1/end", "")
+    expect ended.status() == 200
+    expect ended.body == `{"season":1,"nights":3,"nights_played":3,"next_night_at":null}`
+    expect paths.map(path => boss.get(path).body) == before
+
+    refusal = boss.post("/seasons", `{"rounds":1}`)
+    expect refusal.status() == 409 and refusal.text_at("error") == "season_under_way"
+    expect refusal.text_at("message") == "Season 2 isn't over."
+    play_night(boss, 1, season: 2)
+  })
 }

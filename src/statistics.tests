@@ -3,7 +3,7 @@ import server/scenarios { TestClient }
 import ./baseball/scorebook { Club, Play }
 import ./scenes {
   League, Manager, add_newts, begin_season, complete, new_league, play_night, scorebook_in,
-  usual_swaps, with_server,
+  take_step, usual_swaps, with_server,
 }
 
 test "a season's totals agree with its play-by-play" with scenarios {
@@ -160,6 +160,34 @@ test "a season that's ended just after a trade keeps the totals that it had" wit
     before = first_season(boss)
     expect boss.post("/seasons/1/end", "").status() == 200
     complete(boss, owls, moles, usual_swaps)
+    expect first_season(boss) == before
+  })
+}
+
+test "an offer outlives its season, and counts in the one that approves it" with scenarios {
+  with_server(() => {
+    League { boss, owls, moles } = new_league()
+    _ = add_newts(boss)
+    (old_owls, old_moles) = (owls.roster(), moles.roster())
+    begin_season(boss, rounds: 1)
+    trade = owls.offer(moles, [(3, 7)])
+    for night in 1..=3 { play_night(boss, night) }
+    before = first_season(boss)
+
+    begin_season(boss, rounds: 1)
+    for night in 1..=2 { play_night(boss, night, season: 2) }
+    expect not boss.get("/seasons/2/nights/1").contains("Owls")
+    expect owls.client.get(trade).text_at("status") == "offered"
+    expect take_step(moles.client, trade, "accept") == 200
+    expect take_step(boss, trade, "approve") == 200
+
+    batters = checked_totals(owls, 2).batters
+    expect batters.size == 14 and batters[2] == batter_line(3, old_moles.name_of(7), Batting {})
+    BatterLine { number, name, counts, traded, .. } = batters[13]
+    expect number == 3
+      and name == old_owls.name_of(3)
+      and counts.value.games == 1
+      and traded == true
     expect first_season(boss) == before
   })
 }

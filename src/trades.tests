@@ -2,7 +2,7 @@ import tasks
 import server/scenarios { TestClient, anonymous, day, kill, move_clock, start }
 import ./baseball/players { Batter, Pitcher }
 import ./scenes {
-  League, Manager, accepted, add_newts, begin_season, commissioner, complete, new_league,
+  League, Manager, accepted, add_ants, add_newts, begin_season, commissioner, complete, new_league,
   new_manager, play_night, send_offer, sign_up, take_step, usual_swaps, with_server,
 }
 
@@ -136,6 +136,25 @@ test "a team that's added during a season can't trade until it's over" {
     expect boss.post(each("/seasons/1/end", "/seasons/1/nights/1/play"), "").status() == 200
     expect send_offer(newts.client, owls.team_id(), usual_swaps).status() == 201
     expect send_offer(owls.client, newts.team_id(), usual_swaps).status() == 201
+  })
+}
+
+test "an offer is refused for its swaps, then having no team, then the other team, then the season" {
+  with_server(() => {
+    League { boss, owls, .. } = new_league()
+    _ = add_newts(boss)
+    begin_season(boss, rounds: 1)
+    ants = add_ants(boss)
+    expect send_offer(boss, "nobody", [(3, 14)]).status() == 400
+    for (client, to, status, code) in [
+      (boss, "nobody", 403, "no_team"),
+      (ants.client, "nobody", 400, "unknown_team"),
+      (ants.client, ants.team_id(), 400, "own_team"),
+      (ants.client, owls.team_id(), 409, "not_in_season"),
+    ] {
+      refusal = send_offer(client, to, [(3, 7)])
+      expect refusal.status() == status and refusal.text_at("error") == code
+    }
   })
 }
 

@@ -5,16 +5,7 @@ import pathlib
 import shutil
 import subprocess
 
-from league_client import Server, call, distant_hour, numbers_without_namesakes, token_from, trade
-
-README = pathlib.Path(__file__).parent.parent / "README.md"
-
-
-def follow(heading):
-    """Runs the first block of commands under this heading, and returns whether it worked."""
-    _, section = README.read_text().split(f"### {heading}\n")
-    commands = section.split("```sh\n")[1].split("```")[0]
-    return subprocess.run(["sh", "-c", commands]).returncode == 0
+from league_client import Server, call, distant_hour, follow, numbers_without_namesakes, token_from, trade
 
 
 def cut_in_half(file):

@@ -46,6 +46,17 @@ def unpack_old_league(name):
     shutil.unpack_archive(pathlib.Path(__file__).with_name(name))
 
 
+def readme_commands(heading):
+    """Returns the first block of shell commands under this heading in README.md."""
+    _, section = (pathlib.Path(__file__).parent.parent / "README.md").read_text().split(f"# {heading}\n")
+    return section.split("```sh\n")[1].split("```")[0]
+
+
+def follow(heading):
+    """Runs those commands, and returns whether they worked."""
+    return subprocess.run(["sh", "-c", readme_commands(heading)]).returncode == 0
+
+
 def call(token, method, path, body=None, as_text=False):
     headers = {"content-type": "application/json"}
     if token:
@@ -68,6 +79,13 @@ def refusal(token, method, path, body=None):
 
 def token_from(path, name):
     return call(None, "POST", path, {"name": name, "password": PASSWORD})["token"]
+
+
+def commissioners(tokens):
+    """Returns the names whose tokens have a commissioner's powers, by ending a season that isn't there."""
+    statuses = {name: refusal(token, "POST", "/seasons/99/end") for name, token in tokens.items()}
+    assert set(statuses.values()) <= {403, 404}
+    return [name for name, status in statuses.items() if status == 404]
 
 
 def distant_hour():

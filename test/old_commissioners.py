@@ -4,14 +4,7 @@
 In before_stricter_rules.zip, kenesaw and ford are both commissioners. Ann has made a trade with Bo,
 and then an offer.
 """
-from league_client import Server, call, refusal, token_from, unpack_old_league
-
-
-def commissioners(tokens):
-    """There's no such season, so a commissioner gets 404, and nothing changes."""
-    statuses = {name: refusal(token, "POST", "/seasons/99/end") for name, token in tokens.items()}
-    assert set(statuses.values()) <= {403, 404}
-    return [name for name, status in statuses.items() if status == 404]
+from league_client import Server, call, commissioners, refusal, token_from, unpack_old_league
 
 
 def trades(token):
