@@ -2,7 +2,6 @@
 // synced to a log on disk before its response is sent.
 part change_rules, trade_rules, valid_state
 
-import unicode
 import server/private_rows { Private }
 import server/saved_state { Tx }
 import server/store
@@ -11,47 +10,10 @@ import ./baseball/players { Number, Roster }
 import ./baseball/scorebook { Club, Score, Scorebook }
 import ./baseball/swaps { Rosters, Swaps }
 import ./baseball/totals { Totals }
+import ./team_names { TeamName }
 
 pub const commissioner_role = 1
 pub const max_teams = 64
-
-pub type TeamName = Text
-  where is_team_name(it), "must be 1 to 40 printable characters, with no space at either end"
-
-fn is_team_name(name: Str) -> Bool {
-  1 <= name.char_count() <= 40
-    and unicode.trim(name) == name
-    and not name.chars.any(c => c.is_unsafe_to_print() or (c.is_space() and c != ' '))
-}
-
-// What tells a name from others: the characters that can be seen, whatever their case.
-pub fn visible_part(name: Str) -> Text {
-  (blank_braille, blank_note) = ('\u{2800}', '\u{1d159}')
-  var seen = ""
-  for c in name.chars {
-    if not (c.is_space()
-        or unicode.is_default_ignorable(c)
-        or c == blank_braille
-        or c == blank_note) {
-      seen.push_char(c)
-    }
-  }
-
-  with_one_i(unicode.name_key(seen))
-}
-
-// Turkish pairs I with ı, and İ with i, so all four count as i. In a key, İ is an i with a dot
-// among the marks that follow it.
-fn with_one_i(key: Str) -> Text {
-  dot_above = '\u{307}'
-  var plain = "", is_on_i = false
-  for c in unicode.nfd(key).replace("ı", "i").chars {
-    if unicode.category(c) is not :nonspacing_mark { is_on_i = c == 'i' }
-    if not (is_on_i and c == dot_above) { plain.push_char(c) }
-  }
-
-  plain
-}
 
 // `manager` is a member's id.
 pub data Team { name: TeamName, manager: Text }
@@ -61,7 +23,7 @@ pub TeamIndexes is store.Indexes<Text, Team> {
   fn add_keys(edit self, _id: Text, team: Team) {
     // A unique key would stop a league that has saved two such names from starting. `State.rules`
     // keeps new ones apart.
-    @name.add(visible_part(team.name))
+    @name.add(team_names.comparison_key(team.name))
     @manager.add_unique(team.manager)
   }
 }
@@ -250,7 +212,7 @@ pub State is saved_state.Stored {
 
     names_differ = teams.all_new_values(
       before.teams,
-      team => visible_part(team.name),
+      team => team_names.comparison_key(team.name),
       name => not name.is_empty() and teams.count_by(it => it.name, name) == 1,
     )
     tx.guard_rule("a team's new name can be seen, and told from the others", names_differ)

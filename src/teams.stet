@@ -11,7 +11,8 @@ import ./access
 import ./baseball/draft
 import ./baseball/plan
 import ./baseball/roles { Listing }
-import ./state { database, max_teams, State, Team, TeamName, visible_part }
+import ./state { database, max_teams, State, Team }
+import ./team_names { TeamName }
 
 pub fn add_routes(edit router: http.Router<Text>) {
   router.read("GET /teams", list)
@@ -20,7 +21,7 @@ pub fn add_routes(edit router: http.Router<Text>) {
   router.write("PUT /teams/:id/manager", hand_over)
 }
 
-type NewName = TeamName where not visible_part(it).is_empty(), "can't be invisible"
+type NewName = TeamName where not team_names.comparison_key(it).is_empty(), "can't be invisible"
 
 // In requests and replies, `manager` is a member's name.
 data NewTeam is Json { name: NewName, manager: Text }
@@ -55,7 +56,7 @@ fn create(caller: Staff<Text>, request: Request, new: NewTeam) -> Response {
     id = tx.new_id()
     manager = manager_for(state, tx, id, new.manager)
     team = Team { name: new.name, manager: manager.id }
-    if state.teams.count_by(it => it.name, visible_part(team.name)) > 0 {
+    if state.teams.count_by(it => it.name, team_names.comparison_key(team.name)) > 0 {
       fail error.conflict("Another team has that name.", code: "name_taken")
     }
 
