@@ -6,5 +6,5 @@ limits src/main.stet
   may read $BACKUP_SENT
   // `including` lets an operator link a subfolder to another disk, which they name in MORE_DATA.
   may edit ($DATA or data) including $MORE_DATA
-  // So that no change is left out of the proofs of the rules in src/state.stet.
+  // So that no change is left out of the proofs of the rules in src/enforcement.stet.
   nobody may use saved_state.Tx.skip_proof

@@ -1,6 +1,6 @@
-// The stored data, and the rules that it follows. Rows are kept in memory, and each change is
-// synced to a log on disk before its response is sent.
-part change_rules, trade_rows, trade_rules, valid_state
+// The stored data. Rows are kept in memory, and each change is synced to a log on disk before its
+// response is sent. enforcement.stet has the rules that every change has to keep.
+part change_rules, enforcement, trade_rows, trade_rules, valid_state
 
 import server/private_rows { Private }
 import server/saved_state { Tx }
@@ -122,163 +122,3 @@ pub fn State.next_night(self) -> (Int, Int) {
 }
 
 pub const database = saved_state.Database<State>.new()
-
-pub State is saved_state.Stored {
-  keeps_members = true
-
-  // This runs after every change, whichever route or job made it. If a rule is broken, nothing is
-  // saved.
-  fn rules(before: State, after: State, edit tx: Tx) {
-    // A new table won't compile until it's listed here.
-    State {
-      teams,
-      rosters: _,
-      former_rosters: _,
-      plans,
-      seasons,
-      games,
-      scorebooks,
-      totals: _,
-      trades,
-      turnovers: _,
-    } = after
-
-    by_commissioner = teams.all_changes(before.teams, (_, _, _) => tx.role >= commissioner_role)
-    kept_teams = tx.keeps_rule("only the commissioner hands out teams", by_commissioner)
-    proved require kept_teams
-
-    names_differ = teams.all_new_values(
-      before.teams,
-      team => team_names.comparison_key(team.name),
-      name => not name.is_empty() and teams.count_by(it => it.name, name) == 1,
-    )
-    tx.guard_rule("a team's new name can be seen, and told from the others", names_differ)
-
-    by_manager = plans.all_changes(before.plans, (id, _, _) => {
-      manager = before.teams.get(id)?.manager
-      manager == tx.user_id or manager != teams.get(id)?.manager
-    })
-
-    kept_plans =
-      tx.keeps_rule("while a team keeps its manager, nobody else changes its plan", by_manager)
-    proved require kept_plans
-
-    // This goes by the teams, since a plan that's left as it was would pass to the new manager.
-    starts_afresh = teams.all_changes(before.teams, (id, was, now) => {
-      was?.manager == now?.manager or plans.get(id) == Private(id, plan.standard())
-    })
-
-    kept_fresh_start = tx.keeps_rule("a new manager starts with the standard plan", starts_afresh)
-    proved require kept_fresh_start
-
-    by_consent = trades.all_changes(before.trades, (_, was, now) => match (was, now) {
-      (none, some(made)) => before.is_new_offer(made, tx.user_id)
-      (some(earlier), some(later)) => before.is_answer(earlier, later, tx.user_id, tx.role)
-      else => false
-    })
-
-    kept_consent =
-      tx.keeps_rule("a trade keeps its terms, and each step is its own person's", by_consent)
-    proved require kept_consent
-
-    results_stand = games.all_old_rows(before.games, game => game.score is none)
-      and scorebooks.all_old_rows(before.scorebooks, _ => false)
-    tx.guard_rule("a game that has been played never changes", results_stand)
-
-    scores_match = games.all_changes(before.games, (key, _, _) => after.has_one_score(key))
-      and scorebooks.all_changes(before.scorebooks, (key, _, _) => after.has_one_score(key))
-    tx.guard_rule("a game's score is that of its scorebook", scores_match)
-
-    in_order = seasons.all_changes(before.seasons, (_, was, now) => is_next_step(was, now))
-    tx.guard_rule("a season keeps its teams, and goes forward a night at a time", in_order)
-
-    nights_match = games.all_changes(before.games, (key, _, _) => after.fits_season(key))
-      and seasons.all_changes(
-        before.seasons,
-        (number, was, now) => now is some(season) and after.fits_games(number, was, season),
-      )
-    tx.guard_rule("the games with scores are those of the nights played", nights_match)
-
-    // These depend on rows that a change doesn't read, so they're proved from `is_valid`.
-    if not tx.skips_proof {
-      proved require if before.is_valid() { after.is_valid() }
-      proved require if before.is_valid() { results_stand }
-      proved require if before.is_valid() { scores_match }
-      proved require if before.is_valid() { in_order }
-      proved require if before.is_valid() { nights_match }
-      proved require if before.is_valid() {
-        makes_trade(before, after) or carries_fatigue(before, after)
-      }
-
-      proved require if before.is_valid() {
-        makes_trade(before, after) or keeps_totals(before, after)
-      }
-
-      proved require makes_trade(before, after)
-        or identical(after.former_rosters, before.former_rosters)
-      proved require carries_out_trades(before, after)
-      proved require offers_name_their_players(before, after)
-      proved require counts_turnovers(before, after)
-    }
-  }
-}
-
-fn State.is_new_offer(self, trade: Trade, user_id: Str) -> Bool {
-  Offer { from, to, .. } = trade.offer
-  trade.stage is :offered
-    and from.manager == user_id
-    and @teams.get(from.team)?.manager == from.manager
-    and @teams.get(to.team)?.manager == to.manager
-}
-
-fn State.is_answer(self, was: Trade, now: Trade, user_id: Str, role: Int) -> Bool {
-  is_theirs = match (@status_of(was), now.stage) {
-    (:offered, :withdrawn) => user_id == was.offer.from.manager
-    (:offered, :declined | :accepted) => user_id == was.offer.to.manager
-    (:accepted, :vetoed | :done) => role >= commissioner_role
-    else => false
-  }
-
-  is_theirs and now.offer == was.offer
-}
-
-// A game has both a score and a scorebook, which agree, or it has neither.
-fn State.has_one_score(self, key: GameKey) -> Bool {
-  @games.get(key)?.score == @scorebooks.read(key, book => book.score())
-}
-
-fn is_next_step(before: Season?, after: Season?) -> Bool {
-  now = after else return false
-  was = before else return now.nights_played == 0
-  now.teams == was.teams
-    and now.nights_played - was.nights_played is 0 | 1
-    and now.nights_played <= now.nights.size
-}
-
-// A game has a score once its night is played, and is only dropped if that night is called off.
-fn State.fits_season(self, key: GameKey) -> Bool {
-  claim if @is_valid() and @games.row(key) is not none { result }
-  claim if @games.row(key) is none
-      and @seasons.row(key.0) is some(season)
-      and key.1 > season.nights.size {
-    result
-  }
-
-  (number, night, _) = key
-  (played, nights) =
-    @seasons.read(number, season => (season.nights_played, season.nights.size)) else return false
-  game = @games.get(key) else return night > nights
-  1 <= night <= nights and (game.score is not none) == (night <= played)
-}
-
-// The latest night played has games, all with scores, and a night that's called off has none.
-fn State.fits_games(self, number: Int, before: Season?, season: Season) -> Bool {
-  claim if @is_valid() and identical(@seasons.row(number), some(season)) { result }
-
-  latest = @games.all().under((number, season.nights_played)).keys()
-  is_resized = before?.nights.size != season.nights.size
-  (season.nights_played == 0 or @games.has((number, season.nights_played, 1)))
-    and latest.all(key => @games.get(key)?.score is not none)
-    and not (is_resized
-      and @games.all().under(number).keys().any(key => key.1 > season.nights.size))
-}
