@@ -29,7 +29,8 @@ pub fn add_routes(edit router: http.Router<Text>) {
 
 // This goes by the schedule and not the job, so it notices a stall whatever the cause.
 pub fn are_on_time() -> Bool {
-  due = database.state().season_under_way()?.next_night_at() else return true
+  (_, season) = database.state().season_under_way() else return true
+  due = season.next_night_at() else panic("a season under way has a next night")
   Clock.now() - due <= 5m
 }
 

@@ -55,9 +55,8 @@ fn begin(caller: Staff<Text>, request: Request, new: NewSeason) -> Response {
   )
 
   database.write(request, caller, (state, tx) => {
-    number = state.seasons.size() + 1
-    if state.seasons.get(number - 1) is some(last) and last.next_night_at() is not none {
-      fail error.conflict("Season {number - 1} isn't over.", code: "season_under_way")
+    if state.season_under_way() is some((unfinished, _)) {
+      fail error.conflict("Season {unfinished} isn't over.", code: "season_under_way")
     }
 
     teams = state.teams.all().keys()
@@ -73,6 +72,7 @@ fn begin(caller: Staff<Text>, request: Request, new: NewSeason) -> Response {
       )
     }
 
+    number = state.next_season_number()
     season = Season { teams, nights: game_times(local, new.hour, tx.now, night_count) }
     add_season(edit state, number, season)
     Created(reply(number, season)).respond()

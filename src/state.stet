@@ -109,16 +109,19 @@ pub fn State.totals_of(self, season: Int, team_id: Str) -> Totals {
   @totals.get((season, team_id)) else panic("every team in a season has totals")
 }
 
-// Only the latest season can be under way.
-pub fn State.season_under_way(self) -> Season? {
-  latest = try @seasons.get(@seasons.size())
-  if latest.next_night_at() is none { none } else { latest }
+// Returns the season with its number. Only the latest can be under way.
+pub fn State.season_under_way(self) -> (Int, Season)? {
+  number = @seasons.size()
+  latest = try @seasons.get(number)
+  if latest.next_night_at() is none { none } else { (number, latest) }
 }
+
+pub fn State.next_season_number(self) -> Int { @seasons.size() + 1 }
 
 // Returns the season and the night that will be played next.
 pub fn State.next_night(self) -> (Int, Int) {
-  season = @season_under_way() else return (@seasons.size() + 1, 1)
-  (@seasons.size(), season.nights_played + 1)
+  (number, season) = @season_under_way() else return (@next_season_number(), 1)
+  (number, season.nights_played + 1)
 }
 
 pub const database = saved_state.Database<State>.new()

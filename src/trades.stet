@@ -79,7 +79,7 @@ fn make_offer(caller: SignedIn<Text>, request: Request, new: NewOffer) -> Respon
       fail error.bad_request("There's no such team.", code: "unknown_team")
     }
 
-    if state.season_under_way() is some(season)
+    if state.season_under_way() is some((_, season))
         and not (season.teams.has(from) and season.teams.has(new.to)) {
       fail error.conflict("Both teams must be in the season under way.", code: "not_in_season")
     }
@@ -159,8 +159,7 @@ fn replace_players(edit state: State, team: Str, leaving: [Number], roster: Rost
   claim every other: Text { other == team or is_bystander(old state, state, other) }
   claim turns_over(old state, state, team, number => leaving.has(number))
 
-  if state.season_under_way() is not none {
-    season = state.seasons.size()
+  if state.season_under_way() is some((season, _)) {
     var totals = state.totals_of(season, team)
     totals.close_lines(state.roster(team), leaving)
     state.totals.put((season, team), totals)
