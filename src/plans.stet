@@ -5,7 +5,7 @@ import server/private_rows { Private }
 import server/verbs { Verbs }
 import ./access
 import ./baseball/instructions { NewInstruction }
-import ./baseball/plan { Lineup, Plan }
+import ./baseball/plan { Instructions, Lineup, Plan }
 import ./state { database }
 
 pub fn add_routes(edit router: http.Router<Text>) {
@@ -30,9 +30,7 @@ fn set_lineup(caller: SignedIn<Text>, request: Request, id: Str, lineup: Lineup)
   })
 }
 
-type SentInstructions = List<NewInstruction> where it.size <= 100, "can't be more than 100"
-
-data NewInstructions is Json { instructions: SentInstructions }
+data NewInstructions is Json { instructions: Instructions<NewInstruction> }
 
 fn set_instructions(
   caller: SignedIn<Text>,

@@ -11,7 +11,8 @@ pub type Rotation = List<PitcherNumber>
 pub data Lineup { batting_order: BattingOrder, rotation: Rotation }
 pub Lineup is Json
 
-pub type Instructions = List<Instruction> where it.size <= 100, "can't be more than 100"
+// A request's list has the same limit as a saved plan's, with `NewInstruction` for its items.
+pub type Instructions<T = Instruction> = List<T> where it.size <= 100, "can't be more than 100"
 
 pub data Plan { lineup: Lineup, instructions: Instructions }
 pub Plan is Json
