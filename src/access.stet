@@ -1,12 +1,23 @@
-// Who may read a team's plan, and who may see or answer a trade. All else in the league is open to
-// anyone who's signed in.
+// Who counts as the commissioner, who may read a team's plan, and who may see or answer a trade.
+// All else in the league can be read by anyone who's signed in.
 import error
 import server/http
 import server/private_rows { Private }
 import server/saved_state { Tx }
 import ./baseball/plan { Plan }
 import ./baseball/roles { Listing }
-import ./state { commissioner_role, State, Trade }
+import ./state { State, Trade }
+
+// Whoever signs up is an ordinary coworker.
+pub const coworker_role = 0
+pub const commissioner_role = 1
+
+pub fn is_commissioner(role: Int) -> Bool {
+  // `State.rules` asks this too, so it wouldn't notice a slip here that let a coworker in.
+  claim result == (role > coworker_role)
+
+  role >= commissioner_role
+}
 
 pub check Viewer { pub readonly id: Text }
 
@@ -172,7 +183,7 @@ pub fn trade_to_answer(state: State, tx: Tx, id: Str, role: TradeRole) -> Trade 
   has_role = match role {
     :offering_manager => tx.user_id == trade.offer.from.manager
     :other_manager => tx.user_id == trade.offer.to.manager
-    :commissioner => tx.role >= commissioner_role
+    :commissioner => is_commissioner(tx.role)
   }
 
   if not has_role {

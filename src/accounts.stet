@@ -5,7 +5,8 @@ import server/members { Member, Members }
 import server/rules
 import server/saved_state { Tx }
 import server/verbs { Verbs }
-import ./state { commissioner_role, database }
+import ./access { commissioner_role, coworker_role, is_commissioner }
+import ./state { database }
 
 pub fn add_routes(edit router: http.Router<Text>) {
   router.write("POST /logout", log_out)
@@ -46,7 +47,7 @@ pub fn appoint_commissioner() {
   name = settings.text("COMMISSIONER_NAME") else return
   coworkers = database.members()
   named = coworkers.any_by_name(name) else return
-  if named.role >= commissioner_role and commissioners(coworkers).size > 1 {
+  if is_commissioner(named.role) and commissioners(coworkers).size > 1 {
     database.change(rules.no_caller(), (_, tx) => {
       tx.allow_when_full()
       dismiss_all_but(edit tx, named.id)
@@ -55,14 +56,14 @@ pub fn appoint_commissioner() {
 }
 
 fn commissioners(coworkers: Members) -> List<Member> {
-  coworkers.list().items.filter(member => member.role >= commissioner_role)
+  coworkers.list().items.filter(member => is_commissioner(member.role))
 }
 
 // A role is read again for each request, so this reaches the sessions that are open.
 fn dismiss_all_but(edit tx: Tx, kept_id: Str) {
   for member in commissioners(tx.members) {
     if member.id != kept_id {
-      members.set_role(edit tx, member.id, 0, members.allowed_by_app(), database)
+      members.set_role(edit tx, member.id, coworker_role, members.allowed_by_app(), database)
     }
   }
 }

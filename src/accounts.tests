@@ -11,8 +11,9 @@ fn restart_as(name: Str) {
   start(["COMMISSIONER_NAME={name}", "COMMISSIONER_PASSWORD={name.lower_ascii()} password"])
 }
 
-// This changes nothing, since there's no such season.
-fn is_commissioner(client: TestClient) -> Bool {
+// Whether the client has a commissioner's powers. This changes nothing, since there's no such
+// season.
+fn has_powers(client: TestClient) -> Bool {
   status = client.post("/seasons/99/end", "").status()
   expect status is 403 | 404
   status == 404
@@ -40,7 +41,7 @@ test "a commissioner who is replaced keeps their team, and none of their powers"
     play_night(ford, 1)
     for name in ["kenesaw", "bo", ""] {
       restart_as(name)
-      expect [ford, boss, moles.client].map(is_commissioner) == [true, false, false]
+      expect [ford, boss, moles.client].map(has_powers) == [true, false, false]
     }
   })
 }
@@ -51,7 +52,7 @@ test "a new password changes nothing, and nor does a name that can't be added" {
     (name, password) =
       each(("kenesaw", "another password"), ("ford", "short"), ("a/b", "long enough"))
     start(["COMMISSIONER_NAME={name}", "COMMISSIONER_PASSWORD={password}"])
-    expect is_commissioner(boss) and is_commissioner(commissioner())
+    expect has_powers(boss) and has_powers(commissioner())
     expect anonymous().post("/login", "name={name}&password={password}", :form).status() == 401
   })
 }
@@ -63,7 +64,7 @@ test "a restart on a full disk keeps the commissioner" {
     restart_as("kenesaw")
     expect boss.get("/teams").status() == 200
     set_disk_fault(:ok)
-    expect is_commissioner(boss)
+    expect has_powers(boss)
   })
 }
 
@@ -94,7 +95,7 @@ test "after any restarts, the one commissioner is whoever was added last" (resta
         latest = name
       }
 
-      for member, session in sessions { expect is_commissioner(session) == (member == latest) }
+      for member, session in sessions { expect has_powers(session) == (member == latest) }
     }
   })
 }
@@ -109,7 +110,7 @@ test "whatever fails as a commissioner is replaced, the league has just one" {
     kill()
     restart_as("")
     login = anonymous().post("/login", "name=ford&password=ford+password", :form)
-    expect login.status() == if is_commissioner(boss) { 401 } else { 200 }
-    if login.status() == 200 { expect is_commissioner(scenes.log_in("ford")) }
+    expect login.status() == if has_powers(boss) { 401 } else { 200 }
+    if login.status() == 200 { expect has_powers(scenes.log_in("ford")) }
   })
 }

@@ -92,7 +92,7 @@ pub State is saved_state.Stored {
 }
 
 fn are_teams_by_commissioner(before: State, after: State, role: Int) -> Bool {
-  after.teams.all_changes(before.teams, (_, _, _) => role >= commissioner_role)
+  after.teams.all_changes(before.teams, (_, _, _) => access.is_commissioner(role))
 }
 
 fn do_new_names_differ(before: State, after: State) -> Bool {
@@ -145,7 +145,7 @@ fn State.is_answer(self, was: Trade, now: Trade, user_id: Str, role: Int) -> Boo
   is_theirs = match (@status_of(was), now.stage) {
     (:offered, :withdrawn) => user_id == was.offer.from.manager
     (:offered, :declined | :accepted) => user_id == was.offer.to.manager
-    (:accepted, :vetoed | :done) => role >= commissioner_role
+    (:accepted, :vetoed | :done) => access.is_commissioner(role)
     else => false
   }
 

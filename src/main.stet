@@ -1,5 +1,6 @@
 // The Sandlot Managers' League. baseball/ plays the games, and knows nothing of the server.
-// state.stet has the stored data, and NOTES.md lists the rules that must always hold.
+// state.stet has the stored data, NOTES.md lists the rules that must always hold, and
+// enforcement.stet holds each change to them.
 
 import cores
 import settings
@@ -16,7 +17,7 @@ import ./games
 import ./nights
 import ./plans
 import ./seasons
-import ./state { commissioner_role, database }
+import ./state { database }
 import ./statistics
 import ./teams
 import ./trades
@@ -50,7 +51,7 @@ fn main() {
   system.private_file_modes()  // so that this machine's other users can't read what it saves
   host = settings.host("HOST") else "127.0.0.1"
   port = settings.port("PORT") else 8080
-  http_config = http.Config { max_body: 65_536, staff_role: commissioner_role }
+  http_config = http.Config { max_body: 65_536, staff_role: access.commissioner_role }
 
   // Check the settings first, since opening the data may upgrade it, and that can't be undone.
   http_config.validate(host)

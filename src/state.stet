@@ -5,6 +5,7 @@ part change_rules, enforcement, trade_rows, trade_rules, valid_state
 import server/private_rows { Private }
 import server/saved_state { Tx }
 import server/store
+import ./access
 import ./baseball/plan { Plan }
 import ./baseball/players { Number, Roster }
 import ./baseball/scorebook { Club, Score, Scorebook }
@@ -12,7 +13,6 @@ import ./baseball/swaps { Rosters, Swaps }
 import ./baseball/totals { Totals }
 import ./team_names { TeamName }
 
-pub const commissioner_role = 1
 pub const max_teams = 64
 
 // `manager` is a member's id.

@@ -50,7 +50,7 @@ fn anns_plan() -> Plan {
 
 // Returns the rule that stops `user_id` from making this edit to the league.
 fn broken_rule_in(before: State, user_id: Str, make_edit: fn(edit State)) -> Text? {
-  role = if user_id == "commissioner" { commissioner_role } else { 0 }
+  role = if user_id == "commissioner" { access.commissioner_role } else { access.coworker_role }
   var after = copy before, tx = saved_state.fake_tx(user_id, Moment.epoch(), role)
   make_edit(edit after)
   saved_state.run_rules(before, after, edit tx)
