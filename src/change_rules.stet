@@ -38,7 +38,7 @@ spec fn plays_night(before: State, after: State, season: Int) -> Bool {
 pub spec fn is_fresh(before: State, after: State, team: Text) -> Bool {
   before.rosters.row(team) is some(was)
     and after.rosters.row(team) is some(now)
-    and now.has_same_players(was)
+    and now.differs_only_in_fatigue(was)
     and every number: Number { now.fatigue_of(number) == 0 }
 }
 

@@ -89,7 +89,9 @@ fn play_games(edit state: State, edit rng: Rng, season: Int, night: Int) {
   }
 
   claim if (old state).is_valid() {
-    every index: Int { has_worked(old state, state, (season, night, index)) }
+    every index: Int {
+      teams_match_scorebook(old state, state, (season, night, index))
+    }
   }
 
   claim every team: Text {
@@ -109,7 +111,7 @@ fn play_games(edit state: State, edit rng: Rng, season: Int, night: Int) {
     }
 
     invariant if (old state).is_valid() {
-      every earlier in keys[..done] { has_worked(old state, state, earlier) }
+      every earlier in keys[..done] { teams_match_scorebook(old state, state, earlier) }
     }
 
     invariant every team: Text {
@@ -140,7 +142,7 @@ fn play_game(edit state: State, edit rng: Rng, key: GameKey) {
   claim has_same_league(old state, state, key.0) and is_played(old state, state, key)
   claim every other: GameKey { other == key or is_untouched(old state, state, other) }
   claim if (old state).games.row(key) is some(game) and game.away != game.home {
-    has_worked(old state, state, key)
+    teams_match_scorebook(old state, state, key)
   }
 
   claim every team: Text {

@@ -34,7 +34,7 @@ spec fn plays_in(league: State, key: GameKey, team: Text) -> Bool {
 
 // Both teams in this game, if there is one, started it by their plans, and are tired by its
 // scorebook and credited with it.
-spec fn has_worked(before: State, after: State, key: GameKey) -> Bool {
+spec fn teams_match_scorebook(before: State, after: State, key: GameKey) -> Bool {
   game = before.games.row(key) else return true
   book = after.scorebooks.row(key) else return false
   has_started(before, after, key)
@@ -90,7 +90,7 @@ proof fn one_more_game(start: State, before: State, after: State, done: [GameKey
     earlier.0 == key.0
       and earlier.1 == key.1
       and earlier.2 != key.2
-      and has_worked(start, before, earlier)
+      and teams_match_scorebook(start, before, earlier)
       and is_untouched(before, after, earlier)
   }
 
@@ -104,7 +104,7 @@ proof fn one_more_game(start: State, before: State, after: State, done: [GameKey
     plays_in(before, key, team) or is_left_alone(before, after, key.0, team)
   }
 
-  require has_worked(before, after, key)
-  claim has_worked(start, after, key)
-    and every earlier in done { has_worked(start, after, earlier) }
+  require teams_match_scorebook(before, after, key)
+  claim teams_match_scorebook(start, after, key)
+    and every earlier in done { teams_match_scorebook(start, after, earlier) }
 }

@@ -80,13 +80,19 @@ pub fn State.roster(self, team_id: Str) -> Roster {
 // Returns the players that a team had on a night, or has now if that's still to come. Their fatigue
 // isn't that night's.
 pub fn State.roster_on(self, team_id: Str, season: Int, night: Int) -> Roster {
-  later = @former_rosters.all().under(team_id).after((team_id, season, night)).limit(1).values()
-  later.first() else @roster(team_id)
+  @roster_before_trades_for(team_id, season, night + 1)
 }
 
-// The same, for the end of a season. A trade after that is for night 1 of the next.
+// Returns the players that a team ended a season with, or has now if it isn't over. A trade after
+// a season's end is for night 1 of the next, so that's the first to leave out.
 pub fn State.closing_roster(self, team_id: Str, season: Int) -> Roster {
-  @roster_on(team_id, season + 1, 0)
+  @roster_before_trades_for(team_id, season + 1, 1)
+}
+
+// Returns a team's players, leaving out the trades that count from this night or a later one.
+fn State.roster_before_trades_for(self, team_id: Str, season: Int, night: Int) -> Roster {
+  saved = @former_rosters.all().under(team_id).from((team_id, season, night)).limit(1).values()
+  saved.first() else @roster(team_id)
 }
 
 // Gives a team other players, from the next night on.

@@ -29,7 +29,7 @@ pub spec fn has_traded(before: State, after: State, offer: Offer) -> Bool {
     and keeps_record(before, after, to, offer.swaps.map(swap => swap.get))
     and turns_over(before, after, from, number => offer.has_player(from, number))
     and turns_over(before, after, to, number => offer.has_player(to, number))
-    and has_same_games_and_plans(before, after)
+    and differs_only_in_players_and_trades(before, after)
     and every team: Text {
       team == from or team == to or is_bystander(before, after, team)
     }
@@ -79,7 +79,8 @@ spec fn State.is_next_night(self, number: Int, night: Int) -> Bool {
   }
 }
 
-pub spec fn has_same_games_and_plans(before: State, after: State) -> Bool {
+// What may differ is the rosters, their former copies, the totals, the trades and the turnovers.
+pub spec fn differs_only_in_players_and_trades(before: State, after: State) -> Bool {
   identical(after.teams, before.teams)
     and identical(after.plans, before.plans)
     and identical(after.seasons, before.seasons)
@@ -114,14 +115,20 @@ spec fn offers_name_their_players(before: State, after: State) -> Bool {
 
 spec fn counts_turnovers(before: State, after: State) -> Bool {
   every team: Text {
-    turns_over(before, after, team, number => is_upset(before, after, team, number))
+    turns_over(
+      before,
+      after,
+      team,
+      number => has_new_player_or_manager(before, after, team, number),
+    )
   }
 }
 
-// So an open trade becomes void just when one of its players is upset, and then it stays void.
+// So an open trade becomes void just when one of its shirts gets a new player or a new manager, and
+// then it stays void.
 pub proof fn is_voided_for_good(before: State, after: State, trade: Trade) {
-  require counts_turnovers(before, after), before.has_seen(trade.offer)
-  claim after.has_seen(trade.offer)
+  require counts_turnovers(before, after), before.has_reached_turnovers_of(trade.offer)
+  claim after.has_reached_turnovers_of(trade.offer)
   claim if before.status_of(trade) is :offered | :accepted
       and is_overtaken(before, after, trade.offer) {
     after.status_of(trade) is :void
@@ -131,7 +138,7 @@ pub proof fn is_voided_for_good(before: State, after: State, trade: Trade) {
 }
 
 // None of the offer's turnovers is still to come. That's so of a new offer, and it stays so.
-spec fn State.has_seen(self, offer: Offer) -> Bool {
+spec fn State.has_reached_turnovers_of(self, offer: Offer) -> Bool {
   every i, swap in offer.swaps {
     offer.from.players[i].turnover <= @turnover(offer.from.team, swap.give)
       and offer.to.players[i].turnover <= @turnover(offer.to.team, swap.get)
@@ -140,13 +147,13 @@ spec fn State.has_seen(self, offer: Offer) -> Bool {
 
 spec fn is_overtaken(before: State, after: State, offer: Offer) -> Bool {
   any swap in offer.swaps {
-    is_upset(before, after, offer.from.team, swap.give)
-      or is_upset(before, after, offer.to.team, swap.get)
+    has_new_player_or_manager(before, after, offer.from.team, swap.give)
+      or has_new_player_or_manager(before, after, offer.to.team, swap.get)
   }
 }
 
 // The team has changed hands, or its player with this number has been traded.
-spec fn is_upset(before: State, after: State, team: Text, number: Number) -> Bool {
+spec fn has_new_player_or_manager(before: State, after: State, team: Text, number: Number) -> Bool {
   (before.teams.row(team) is some(was) and after.teams.row(team)?.manager != was.manager)
     or any id: Text {
       approves(before, after, id)

@@ -8,8 +8,8 @@ import ./baseball/players { Number, Roster }
 import ./baseball/swaps { Rosters, Swaps }
 import ./games { TeamLabel }
 import ./state {
-  database, Offer, Party, State, Status, Trade, OfferedPlayer, has_same_games_and_plans, has_traded,
-  is_bystander, keeps_record, turns_over,
+  database, Offer, Party, State, Status, Trade, OfferedPlayer, differs_only_in_players_and_trades,
+  has_traded, is_bystander, keeps_record, turns_over,
 }
 
 pub fn add_routes(edit router: http.Router<Text>) {
@@ -155,7 +155,7 @@ fn move_players(edit state: State, offer: Offer) {
 fn replace_players(edit state: State, team: Str, leaving: [Number], roster: Roster) {
   proved require state.rosters.row(team) is not none
   claim state.rosters.row(team) == roster and keeps_record(old state, state, team, leaving)
-  claim has_same_games_and_plans(old state, state)
+  claim differs_only_in_players_and_trades(old state, state)
   claim every other: Text { other == team or is_bystander(old state, state, other) }
   claim turns_over(old state, state, team, number => leaving.has(number))
 

@@ -319,7 +319,8 @@ fn play_batter(
   proved require batting.club != fielding.club
     and half.bases.came_before(batting.side.due_up, half.out.size)
   claim half.bases.came_before(batting.side.due_up, half.out.size)
-  claim batting.has_same_players(old batting) and fielding.has_same_players(old fielding)
+  claim batting.has_no_substitution_since(old batting)
+    and fielding.has_no_substitution_since(old fielding)
   claim batting.is_line_after(old batting, :play(result), batting.club)
   claim fielding.is_line_after(old fielding, :play(result), batting.club)
   claim batting.is_tired_by_play(old batting, result, true)

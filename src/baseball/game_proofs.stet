@@ -21,7 +21,7 @@ spec fn Dugout.is_same_team(self, before: Dugout) -> Bool {
   @club == before.club and @starters == before.starters and @instructions == before.instructions
 }
 
-spec fn Dugout.has_same_players(self, before: Dugout) -> Bool {
+spec fn Dugout.has_no_substitution_since(self, before: Dugout) -> Bool {
   @is_same_team(before)
     and @side.order == before.side.order
     and @side.on_mound == before.side.on_mound
@@ -207,7 +207,7 @@ proof fn one_more_play(
 
 spec fn Dugout.is_tired_by_play(self, before: Dugout, play: Play, is_batting: Bool) -> Bool {
   (was, now) = (before.side.roster, @side.roster)
-  now.has_same_players(was) and every number: Number {
+  now.differs_only_in_fatigue(was) and every number: Number {
     work = scorebook.work_of(play, is_batting, number, was.stamina_of(number))
     now.fatigue_of(number) == min(was.fatigue_of(number) + work, 100)
   }
@@ -215,7 +215,7 @@ spec fn Dugout.is_tired_by_play(self, before: Dugout, play: Play, is_batting: Bo
 
 spec fn Dugout.is_tired_by(self, before: Dugout, events: [Event], is_batting: Bool) -> Bool {
   (was, now) = (before.side.roster, @side.roster)
-  now.has_same_players(was) and every number: Number {
+  now.differs_only_in_fatigue(was) and every number: Number {
     work = scorebook.work_in(events, is_batting, number, was.stamina_of(number))
     now.fatigue_of(number) == min(was.fatigue_of(number) + work, 100)
   }

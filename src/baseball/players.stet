@@ -71,8 +71,7 @@ pub spec fn Roster.stamina_of(self, number: Number) -> Rating {
   if number <= 13 { 1 } else { @pitchers[number - 14].stamina }
 }
 
-// Whether nothing but their fatigue differs.
-pub spec fn Roster.has_same_players(self, before: Roster) -> Bool {
+pub spec fn Roster.differs_only_in_fatigue(self, before: Roster) -> Bool {
   (every i, batter in @batters {
     batter == Batter { ..before.batters[i], fatigue: batter.fatigue }
   })
@@ -84,7 +83,7 @@ pub spec fn Roster.has_same_players(self, before: Roster) -> Bool {
 pub spec fn Roster.is_rested_from(self, before: Roster) -> Bool {
   opaque
 
-  @has_same_players(before) and every number: Number {
+  @differs_only_in_fatigue(before) and every number: Number {
     @fatigue_of(number) == after_rest(number, before.fatigue_of(number))
   }
 }
@@ -131,7 +130,7 @@ pub fn Roster.rest_overnight(edit self) {
 }
 
 pub fn Roster.rest_fully(edit self) {
-  claim @has_same_players(old self)
+  claim @differs_only_in_fatigue(old self)
   claim every number: Number { @fatigue_of(number) == 0 }
 
   for edit batter in @batters { batter.fatigue = 0 }

@@ -171,7 +171,7 @@ pub spec fn Runners.count(self) -> Int { [@first, @second, @third].count(base =>
 pub spec fn is_tired_by(halves: [Half], club: Club, before: Roster, after: Roster) -> Bool {
   opaque
 
-  after.has_same_players(before) and every number: Number {
+  after.differs_only_in_fatigue(before) and every number: Number {
     after.fatigue_of(number) == fatigue_after(halves, club, before, number)
   }
 }
@@ -180,7 +180,7 @@ pub spec fn is_tired_by(halves: [Half], club: Club, before: Roster, after: Roste
 pub spec fn is_morning_after(halves: [Half], club: Club, before: Roster, after: Roster) -> Bool {
   opaque
 
-  after.has_same_players(before) and every number: Number {
+  after.differs_only_in_fatigue(before) and every number: Number {
     after.fatigue_of(number)
       == players.after_rest(number, fatigue_after(halves, club, before, number))
   }
