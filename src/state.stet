@@ -6,6 +6,7 @@ import server/private_rows { Private }
 import server/saved_state { Tx }
 import server/store
 import ./access
+import ./baseball/counting { one_if }
 import ./baseball/plan { Plan }
 import ./baseball/players { Number, Roster }
 import ./baseball/scorebook { Club, Score, Scorebook }

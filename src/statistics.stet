@@ -4,7 +4,7 @@ import format { Flat }
 import json { Json }
 import server/http { Request, SignedIn }
 import server/verbs { Verbs }
-import ./baseball/scorebook { one_if }
+import ./baseball/counting { one_if }
 import ./baseball/totals { Average, Batting, Pitching, RunAverage }
 import ./games { TeamLabel }
 import ./state { database, Game, State }

@@ -175,7 +175,6 @@ pub spec fn turns_over(
   is_affected: fn(Number) -> Bool,
 ) -> Bool {
   every number: Number {
-    after.turnover(team, number)
-      == before.turnover(team, number) + scorebook.one_if(is_affected(number))
+    after.turnover(team, number) == before.turnover(team, number) + one_if(is_affected(number))
   }
 }

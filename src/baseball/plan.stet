@@ -1,9 +1,10 @@
 // All that a manager leaves behind for the night's game.
 import json { Json }
+import ./counting { has_no_repeats }
 import ./instructions { Conditions, Instruction, Range }
 import ./players { PitcherNumber, Roster }
 import ./scorebook { Starters }
-import ./side { BattingOrder, has_no_repeats }
+import ./side { BattingOrder }
 
 pub type Rotation = List<PitcherNumber>
   where it.size >= 1 and has_no_repeats(it), "must be one or more different pitchers"

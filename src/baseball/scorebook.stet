@@ -2,6 +2,7 @@
 part scorebook_rules
 
 import json { Json }
+import ./counting { one_if }
 import ./inning { Outcome }
 import ./instructions { Action }
 import ./players { BatterNumber, Number, PitcherNumber, Pitches, Rating, Roster }

@@ -148,10 +148,6 @@ pub spec fn trips_opened(event: Event, number: Int) -> Int {
   }
 }
 
-pub spec fn one_if(condition: Bool) -> Int {
-  if condition { 1 } else { 0 }
-}
-
 pub spec fn outs_in(events: [Event]) -> Int {
   events.sum(event => if event is :play(play) { play.put_out.size } else { 0 })
 }

@@ -1,12 +1,7 @@
 // One team during a game: who is playing, who has been replaced, and how tired they all are.
+import ./counting { has_no_repeats }
 import ./inning { Slot, lineup_size }
 import ./players { Batter, BatterNumber, Number, Pitcher, PitcherNumber, Pitches, Roster }
-
-pub fn has_no_repeats<T: Equal>(items: [T]) -> Bool {
-  every i in 0..items.size {
-    every j in 0..i { items[i] != items[j] }
-  }
-}
 
 pub type BattingOrder = List<BatterNumber>
   where it.size == lineup_size and has_no_repeats(it), "must be nine different batters"

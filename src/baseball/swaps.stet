@@ -1,6 +1,6 @@
 // Exchanges players between two rosters.
+import ./counting { has_no_repeats }
 import ./players { Batter, Number, Pitcher, Roster, batter_count }
-import ./side { has_no_repeats }
 
 // `give` is a number on our team, and `get` is one on theirs.
 pub data Swap { give: Number, get: Number }

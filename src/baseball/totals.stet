@@ -2,8 +2,9 @@
 part totals_rules
 
 import json { Json }
+import ./counting { one_if }
 import ./players { BatterNumber, Number, PitcherNumber, Roster, batter_count, pitcher_count }
-import ./scorebook { Club, Event, Half, Play, Scorebook, one_if }
+import ./scorebook { Club, Event, Half, Play, Scorebook }
 
 pub data Batting is Json {
   games: Int = 0,
