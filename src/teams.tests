@@ -20,15 +20,6 @@ test "the commissioner gives each coworker one team, with a name of its own" {
   })
 }
 
-test "a team's name can't be invisible, or another's with something invisible added" {
-  with_server(() => {
-    (boss, _, _) = (commissioner(), sign_up("ann"), sign_up("bo"))
-    expect add_team(boss, "Owls", "ann").status() == 201
-    expect add_team(boss, "Owls\u{200b}", "bo").status() == 409
-    expect add_team(boss, "\u{200b}", "bo").status() == 400
-  })
-}
-
 test "only what a reader can see tells two teams apart" {
   // The ends of each range that Unicode calls invisible, and a Braille cell with no dots.
   ends = unicode.property_ranges("Default_Ignorable_Code_Point") else panic("that's a property")
@@ -36,14 +27,17 @@ test "only what a reader can see tells two teams apart" {
   with_server(() => {
     (boss, _, _) = (commissioner(), sign_up("ann"), sign_up("bo"))
     expect add_team(boss, "Barn Owls", "ann").status() == 201
-    expect add_team(boss, "Barn  Owls", "bo").status() == 409
+    for name in ["Barn  Owls", "Barn Owls\u{200b}"] {
+      expect add_team(boss, name, "bo").status() == 409
+    }
+
     for c in unseen {
       refusal = if c.is_unsafe_to_print() { 400 } else { 409 }
       for name in ["{c} barn owls", "Ba{c}rn Owls", "Barn{c}Owls", "Barn Owls{c}"] {
         expect add_team(boss, name, "bo").status() == refusal
       }
 
-      expect add_team(boss, "{c} {c}", "bo").status() == 400
+      for name in ["{c}", "{c} {c}"] { expect add_team(boss, name, "bo").status() == 400 }
     }
 
     // The last two need their invisible characters.

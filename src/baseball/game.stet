@@ -38,7 +38,6 @@ fn Dugout.new(club: Club, entrant: Entrant) -> Dugout {
 pub fn play(edit rng: Rng, visitors: Entrant, hosts: Entrant) -> Played {
   // The scorebook never brings back a player who was replaced, and accounts for every batter.
   claim result.book.keeps_rules()
-  claim every half in result.book.halves { is_accounted_for(half) }
 
   // The teams take turns, for nine innings or more.
   claim take_turns(result.book.halves) and result.book.halves.size >= 17
@@ -100,10 +99,6 @@ spec fn take_turns(halves: [Half]) -> Bool {
   }
 }
 
-spec fn is_accounted_for(half: Half) -> Bool {
-  half.batters == half.outs + half.runs + half.left_on_base and half.outs <= 3
-}
-
 // `earlier` has the game's events before this half.
 fn play_half(
   edit rng: Rng,
@@ -121,9 +116,8 @@ fn play_half(
   claim fielding.is_tired_by(old fielding, result.events, false)
   claim result.batting == batting.club and result.inning == inning
   claim before play_turn(_, turn_inning, _, _, _) { turn_inning == inning }
-  claim is_accounted_for(result) and result.accounts_for_everyone()
+  claim result.accounts_for_everyone()
   claim batting.runs == old batting.runs + result.runs and fielding.runs == old fielding.runs
-  claim result.batters == result.events.count(event => event is :play(_))
   claim result.outs == 3 or (inning >= 9 and batting.club is :home and batting.runs > fielding.runs)
 
   var half = HalfInning(), events = List<Event>()

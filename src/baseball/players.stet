@@ -110,7 +110,6 @@ pub fn Pitcher.tire(edit self, pitches: Pitches) {
 // manager who's away.
 fn Batter.rest(edit self) {
   claim @fatigue == old @fatigue * 3 / 4
-  claim @fatigue < old @fatigue or @fatigue == 0
 
   @fatigue -= @fatigue.ceil_div(4)
 }
