@@ -7,8 +7,8 @@ import ./baseball/instructions { Instruction }
 import ./baseball/samples { fresh_roster }
 import ./main
 import ./scenes {
-  League, Manager, begin_season, commissioner, new_league, new_manager, play_night, sign_up,
-  with_server,
+  League, Manager, accepted, begin_season, commissioner, new_league, new_manager, play_night,
+  sign_up, trade_id, usual_swaps, with_server,
 }
 
 with scenarios
@@ -174,7 +174,7 @@ const unused_runners = `
   `
 
 // Plays a night with the same dice each time, and returns what others can then read about it. The
-// teams' ids and the night's time come from the clock, so they're left out.
+// ids and the night's time come from the clock, so they're left out.
 fn told_after(rotation: List<Int>, instructions: Str) -> List<Text> {
   var told = List<Text>()
   with Random = FakeRandom {} {
@@ -184,7 +184,17 @@ fn told_after(rotation: List<Int>, instructions: Str) -> List<Text> {
       owls.set_lineup([13, 12, 11, 10, 9, 8, 7, 6, 5], rotation)
       owls.set_instructions(instructions)
       play_night(boss, 1)
-      tonight = boss.get("/seasons/1/nights/1").text_at("at")
+
+      // Everyone sees the first of these, and only the Moles see the second.
+      (agreed, offered) = (accepted(owls, moles, usual_swaps), owls.offer(moles, usual_swaps))
+      expect moles.client.get("/trades").int_at("trades.size") == 2
+      from_clock: List<Text> = [
+        boss.get("/seasons/1/nights/1").text_at("at"),
+        owls.team_id(),
+        moles.team_id(),
+        trade_id(agreed),
+        trade_id(offered),
+      ]
 
       game = "/seasons/1/nights/1/games/1"
       expect boss.get("{game}/play-by-play").contains("by instruction 2.")
@@ -199,10 +209,14 @@ fn told_after(rotation: List<Int>, instructions: Str) -> List<Text> {
         "/seasons/1/standings",
         owls.team,
         "{owls.team}/plan",
+        "/trades",
+        agreed,
+        offered,
       ] {
         for outsider in [boss, moles.client] {
-          body = outsider.get(path).body.replace(tonight, "tonight")
-          told.push(body.replace(owls.team_id(), "owls").replace(moles.team_id(), "moles"))
+          var body = outsider.get(path).body
+          for i, part in from_clock { body = body.replace(part, "<{i}>") }
+          told.push(body)
         }
       }
     })

@@ -94,6 +94,8 @@ pub fn Manager.offer(self, to: Manager, swaps: [(Int, Int)]) -> Text {
   "/trades/{made.text_at("id")}"
 }
 
+pub fn trade_id(path: Str) -> Str { path.trim_prefix("/trades/") }
+
 // Returns the reply's status.
 pub fn take_step(client: TestClient, trade: Str, step: Str) -> Int {
   client.post("{trade}/{step}", "").status()

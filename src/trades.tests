@@ -3,7 +3,7 @@ import server/scenarios { TestClient, anonymous, day, kill, move_clock, start }
 import ./baseball/players { Batter, Pitcher }
 import ./scenes {
   League, Manager, accepted, add_ants, add_newts, begin_season, commissioner, complete, new_league,
-  new_manager, play_night, send_offer, sign_up, take_step, usual_swaps, with_server,
+  new_manager, play_night, send_offer, sign_up, take_step, trade_id, usual_swaps, with_server,
 }
 
 with scenarios
@@ -12,7 +12,7 @@ fn listed(client: TestClient, page: Str = "/trades") -> List<Text> {
   json.decode<TradesReply>(client.get(page).body).trades.map(it => "/trades/{it.id}")
 }
 
-fn page_before(trade: Str) -> Text { "/trades?before={trade.trim_prefix("/trades/")}" }
+fn page_before(trade: Str) -> Text { "/trades?before={trade_id(trade)}" }
 
 test "an offer names its teams and players, and only its two managers see it" {
   with_server(() => {
